@@ -27,6 +27,8 @@ pub fn weekday_of(day: Day) -> Weekday {
 // A range of days that includes both of its ends.
 pub data Span { first: Day, last: Day } where first <= last
 
+pub fn only(day: Day) -> Span { Span { first: day, last: day } }
+
 pub spec fn Span.has(self, day: Int) -> Bool { @first <= day <= @last }
 
 // Trims the span to its first and last days that fall on the weekday, if any does.

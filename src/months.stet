@@ -1,0 +1,58 @@
+// How a Hijri year is divided into months, which works the same way in both calendars.
+import ./days { Day, Span }
+
+// Western dates stop at the year 9999, which the solar calendar reaches soon after this one.
+pub const max_year = 9000
+
+pub type Year = Int where 1 <= it <= max_year
+pub type Month = Int where 1 <= it <= 12
+
+// Some early solar calendars had months of 32 days.
+pub type DayOfMonth = Int where 1 <= it <= 32
+pub type MonthLength = Int where 29 <= it <= 32
+
+// The lengths in a common year. A leap day is added to the last month.
+pub type MonthLengths = [MonthLength; 12]
+
+// A day on which some `Year` of either calendar might begin.
+pub type NewYear = Day where -492_300 <= it <= 2_800_000
+
+// As much of a year as an inscription names.
+pub type Part = whole_year | month(Month) | day(Month, DayOfMonth)
+
+// Where a calendar puts a part of a year.
+pub type Placement =
+  | on(Span)
+  | no_such_day(month_length: Int)
+  | needs_new_year(year: Int)  // The solar table lacks this year, and the answer depends on it.
+
+// One year of one calendar.
+pub data YearLayout { new_year: NewYear, lengths: MonthLengths, is_leap: Bool }
+
+pub fn YearLayout.month_length(self, month: Month) -> Int {
+  @lengths[month - 1] + if @is_leap and month == 12 { 1 } else { 0 }
+}
+
+pub fn YearLayout.month(self, month: Month) -> Span {
+  claim result.first == @new_year + @lengths[..month - 1].sum()
+  claim result.last == result.first + @month_length(month) - 1
+
+  first = @new_year + @lengths[..month - 1].sum()
+  Span { first, last: first + @month_length(month) - 1 }
+}
+
+pub fn YearLayout.place(self, part: Part) -> Placement {
+  claim result is not :needs_new_year(_)
+  claim if part is :whole_year {
+    result is :on(span)
+      and span.first == @new_year
+      and span.last + 1 == @new_year + @lengths.sum() + if @is_leap { 1 } else { 0 }
+  }
+
+  match part {
+    :whole_year => :on(Span { first: @new_year, last: @month(12).last })
+    :month(month) => :on(@month(month))
+    :day(month, day) if day > @month_length(month) => :no_such_day(@month_length(month))
+    :day(month, day) => :on(days.only(@month(month).first + day - 1))
+  }
+}
