@@ -2,6 +2,7 @@
 import time
 import ./days { Day, Span }
 import ./lunar { Margin, Rules }
+import ./solar { Solar, SolarMonths }
 
 pub fn day(date: Str) -> Day {
   (time.Date.parse(date) else panic("a test has a bad date")).day_number()
@@ -15,5 +16,17 @@ pub fn lunar_rules(margin_days: Margin) -> Rules {
     leap_years: [2, 5, 7, 10, 13, 16, 18, 21, 24, 26, 29],
     month_lengths: [30, 29, 30, 29, 30, 29, 30, 29, 30, 29, 30, 29],
     margin_days,
+  }
+}
+
+pub fn solar_table(new_years: [(Int, Str)]) -> Solar {
+  lengths: SolarMonths = [31, 31, 31, 31, 31, 31, 30, 30, 30, 30, 30, 29]
+  Solar(lengths, Map.of(new_years, ((year, date)) => (year, day(date))))
+}
+
+// 1309 is a leap year, and the table doesn't say whether 1311 is.
+pub fn short_solar_table() -> Solar {
+  solar_table([(1310, "1931-03-22"), (1309, "1930-03-21"), (1311, "1932-03-21")]) catch _ {
+    panic("the table is sound")
   }
 }

@@ -1,0 +1,88 @@
+// The solar Hijri calendar, which is known only as far as the cataloger's table goes.
+import time
+import ./days { Day, Span }
+import ./months { MonthLengths, NewYear, Part, Placement, Year, YearLayout }
+
+const common_year_days = 365
+
+// The solar year 1 began in the Western year 622.
+const era_offset = 621
+
+pub type SolarMonths = MonthLengths
+  where it.sum() == common_year_days, "the months of a common year must add up to 365 days"
+
+pub type TableMistake = not_in_march(year: Year) | wrong_length(year: Year, length: Int)
+
+pub fn TableMistake.explain(self) -> Text {
+  match self {
+    :not_in_march(year) => "solar {year} must begin in March {year + era_offset}"
+    :wrong_length(year, length) => "solar {year} would last {length} days, and not 365 or 366"
+  }
+}
+
+// The table may have gaps.
+pub type Solar { pub readonly lengths: SolarMonths, pub readonly new_years: Map<Int, Day> }
+  claim every year, day in @new_years { is_sound(@new_years, year, day) }
+
+spec fn is_sound(new_years: Map<Int, Day>, year: Int, day: Day) -> Bool {
+  1 <= year <= months.max_year
+    and first_of_march(year) <= day <= first_of_march(year) + 30
+    and if new_years.get(year + 1) is some(next) { 365 <= next - day <= 366 } else { true }
+}
+
+pub fn Solar.new(lengths: SolarMonths, take new_years: Map<Int, Day>) -> Solar {
+  require every year, _ in new_years { 1 <= year <= months.max_year }
+  claim if succeeds {
+    result.lengths == lengths and result.new_years == old new_years
+  }
+
+  for year, day in new_years {
+    if not (0 <= day - first_of_march(year) <= 30) { fail TableMistake.not_in_march(year) }
+    if new_years.get(year + 1) is some(next) and not (365 <= next - day <= 366) {
+      fail TableMistake.wrong_length(year, next - day)
+    }
+  }
+
+  Solar { lengths, new_years }
+}
+
+fn first_of_march(year: Year) -> NewYear {
+  time.Date { year: year + era_offset, month: 3, day: 1 }.day_number()
+}
+
+// All the days that any acceptable table could give this year. It can rule a year out, and is never
+// shown as a date.
+pub fn outer_bounds(year: Year) -> Span {
+  Span { first: first_of_march(year), last: first_of_march(year) + 30 + common_year_days }
+}
+
+pub fn Solar.place(self, year: Year, part: Part) -> Placement {
+  claim if not @new_years.has(year) { result == :needs_new_year(year) }
+  claim if result is :needs_new_year(missing) { not @new_years.has(missing) }
+  claim if result is :on(span) {
+    outer_bounds(year).has(span.first) and outer_bounds(year).has(span.last)
+  }
+
+  claim if part is :whole_year and result is :on(span) {
+    @new_years.get(year) == span.first
+      and @new_years.get(year + 1) is some(next)
+      and next == span.last + 1
+  }
+
+  new_year = @new_years.get(year) else return :needs_new_year(year)
+  common = YearLayout { new_year, lengths: @lengths, is_leap: false }.place(part)
+  leap = YearLayout { new_year, lengths: @lengths, is_leap: true }.place(part)
+  if common == leap { return common }
+
+  // Only the next new year day says whether this year has a leap day.
+  next = @new_years.get(year + 1) else return :needs_new_year(year + 1)
+  if next - new_year == common_year_days { common } else { leap }
+}
+
+// Nothing is guessed: whatever is later added to the table, an answer that was given stands.
+pub proof fn is_never_guessed(table: Solar, longer: Solar, year: Year, part: Part) {
+  require longer.lengths == table.lengths
+  require every listed, day in table.new_years { longer.new_years.get(listed) == day }
+  claim table.place(year, part) is :needs_new_year(_)
+    or table.place(year, part) == longer.place(year, part)
+}
