@@ -31,6 +31,17 @@ pub fn only(day: Day) -> Span { Span { first: day, last: day } }
 
 pub spec fn Span.has(self, day: Int) -> Bool { @first <= day <= @last }
 
+pub fn Span.widened(self, days: Size) -> Span { Span { first: @first - days, last: @last + days } }
+
+pub type Side = before | after
+
+// Returns none if the two spans share a day.
+pub fn Span.side_of(self, other: Span) -> Side? {
+  claim (result is none) == (max(@first, other.first) <= min(@last, other.last))
+
+  if @last < other.first { :before } else if @first > other.last { :after } else { none }
+}
+
 // Trims the span to its first and last days that fall on the weekday, if any does.
 pub fn Span.narrowed_to(self, weekday: Weekday) -> Span? {
   claim every day: Int {

@@ -1,7 +1,8 @@
 // What the tests of several modules share.
 import time
+import ./calendars { Calendars }
 import ./days { Day, Span }
-import ./lunar { Margin, Rules }
+import ./lunar { Lunar, Margin, Rules }
 import ./solar { Solar, SolarMonths }
 
 pub fn day(date: Str) -> Day {
@@ -29,4 +30,8 @@ pub fn short_solar_table() -> Solar {
   solar_table([(1310, "1931-03-22"), (1309, "1930-03-21"), (1311, "1932-03-21")]) catch _ {
     panic("the table is sound")
   }
+}
+
+pub fn calendars_with_margin(margin_days: Margin) -> Calendars {
+  Calendars { lunar: Lunar(lunar_rules(margin_days)), solar: short_solar_table() }
 }

@@ -41,6 +41,8 @@ pub fn YearLayout.month(self, month: Month) -> Span {
   Span { first, last: first + @month_length(month) - 1 }
 }
 
+pub fn YearLayout.whole(self) -> Span { Span { first: @new_year, last: @month(12).last } }
+
 pub fn YearLayout.place(self, part: Part) -> Placement {
   claim result is not :needs_new_year(_)
   claim if part is :whole_year {
@@ -50,7 +52,7 @@ pub fn YearLayout.place(self, part: Part) -> Placement {
   }
 
   match part {
-    :whole_year => :on(Span { first: @new_year, last: @month(12).last })
+    :whole_year => :on(@whole())
     :month(month) => :on(@month(month))
     :day(month, day) if day > @month_length(month) => :no_such_day(@month_length(month))
     :day(month, day) => :on(days.only(@month(month).first + day - 1))

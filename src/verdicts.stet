@@ -1,0 +1,97 @@
+// Decides whether one reading, which is a year of one calendar, can be the date of a painting.
+import ./calendars { Calendar, Calendars }
+import ./days { Day, Side, Span, Weekday, falls_on }
+import ./lunar { Margin }
+import ./months { Part, Placement, Year }
+import ./solar
+
+// What's known of a date, apart from its year and calendar.
+pub data Clues { part: Part, weekday: Weekday?, working: Span }
+  where working.last - working.first >= 6
+
+// `reckoned` is what the calendar gives. `possible` runs from the first day that the painter could
+// have meant to the last, given the margin and the weekday. The working years never cut either.
+pub data Fit { reckoned: Span, possible: Span }
+
+pub type Verdict =
+  | fits(Fit)
+  | outside_working_years(Side, Placement)
+  | wrong_weekday(reckoned: Span)
+  | no_such_day(month_length: Int)
+  | unchecked(missing_year: Int)  // It might fit, but the solar table doesn't say.
+
+// Whether a date that's reckoned to lie in this span could have been written on this day.
+pub spec fn could_mean(reckoned: Span, margin: Int, weekday: Weekday?, day: Int) -> Bool {
+  reckoned.first - margin <= day <= reckoned.last + margin
+    and if weekday is some(named) { falls_on(day, named) } else { true }
+}
+
+pub fn judge(calendars: Calendars, calendar: Calendar, year: Year, clues: Clues) -> Verdict {
+  spec placed = calendars.place(calendar, year, clues.part)
+  spec allowed = calendars.margin(calendar)
+
+  // The true date is never dropped.
+  claim every day: Int {
+    if placed is :on(reckoned)
+        and could_mean(reckoned, allowed, clues.weekday, day)
+        and clues.working.has(day) {
+      result is :fits(fit) and fit.possible.has(day)
+    }
+  }
+
+  // A reading that's kept has the calendar's own dates, and a working day that it could mean.
+  claim if result is :fits(fit) {
+    placed == :on(fit.reckoned)
+      and could_mean(fit.reckoned, allowed, clues.weekday, fit.possible.first)
+      and could_mean(fit.reckoned, allowed, clues.weekday, fit.possible.last)
+      and could_mean(fit.reckoned, allowed, clues.weekday, first_working_day(fit, clues))
+      and clues.working.has(first_working_day(fit, clues))
+  }
+
+  // A weekday is only called wrong if no day within the margin has it.
+  claim every day: Int {
+    if result is :wrong_weekday(reckoned) {
+      placed == :on(reckoned) and not could_mean(reckoned, allowed, clues.weekday, day)
+    }
+  }
+
+  // What the solar table doesn't settle gets no dates, and is only dropped if no table could help.
+  claim if placed is :needs_new_year(missing) {
+    result == :unchecked(missing)
+      or (result is :outside_working_years(_, shown)
+        and shown == placed
+        and solar.outer_bounds(year).side_of(clues.working) is not none)
+  }
+
+  placement = calendars.place(calendar, year, clues.part)
+  undated: Verdict = match placement {
+    :on(reckoned) => return weigh(reckoned, calendars.margin(calendar), clues)
+    :no_such_day(month_length) => :no_such_day(month_length)
+    :needs_new_year(missing) => :unchecked(missing)
+  }
+
+  side = calendars.outer_bounds(calendar, year).side_of(clues.working) else return undated
+  :outside_working_years(side, placement)
+}
+
+spec fn first_working_day(fit: Fit, clues: Clues) -> Int {
+  start = max(fit.possible.first, clues.working.first)
+  if clues.weekday is none { start } else { start + (fit.possible.first - start).floor_mod(7) }
+}
+
+fn weigh(reckoned: Span, margin: Margin, clues: Clues) -> Verdict {
+  widest = reckoned.widened(margin)
+  if widest.side_of(clues.working) is some(side) {
+    return :outside_working_years(side, :on(reckoned))
+  }
+
+  weekday = clues.weekday else return :fits(Fit { reckoned, possible: widest })
+  possible = widest.narrowed_to(weekday) else return :wrong_weekday(reckoned)
+
+  // The weekday may have taken away the only days that the painter was at work.
+  if possible.side_of(clues.working) is some(side) {
+    return :outside_working_years(side, :on(possible))
+  }
+
+  :fits(Fit { reckoned, possible })
+}
