@@ -1,0 +1,104 @@
+// Lists every reading of an inscription, each with its verdict.
+import time
+import ./calendars { Calendar, Calendars }
+import ./days { Span, Weekday }
+import ./months { Part, Year, max_year }
+import ./verdicts { Clues, Verdict, judge }
+
+// The last digits of a year. "045" has the value 45 and the modulus 1,000, and an inscription with
+// no year has the modulus 1, which every year matches.
+pub data YearDigits { value: Int, modulus: Int }
+  where 0 <= value < modulus, modulus is 1 | 10 | 100 | 1000 | 10_000
+
+pub data Inscription {
+  year: YearDigits,
+  part: Part = :whole_year,
+  weekday: Weekday? = none,
+  calendar: Calendar? = none,  // The inscription names it, or one of its months.
+}
+
+// Western years, which include both ends.
+pub data WorkingYears { from: time.Year, to: time.Year } where from <= to
+
+pub fn WorkingYears.days(self) -> Span {
+  claim result.first == time.Date { year: @from, month: 1, day: 1 }.day_number()
+  claim result.last == time.Date { year: @to, month: 12, day: 31 }.day_number()
+
+  Span {
+    first: time.Date { year: @from, month: 1, day: 1 }.day_number(),
+    last: time.Date { year: @to, month: 12, day: 31 }.day_number(),
+  }
+}
+
+pub data Reading { calendar: Calendar, year: Year, verdict: Verdict }
+
+// Lists the lunar readings and then the solar ones, each from the earliest.
+pub fn readings_of(
+  inscription: Inscription,
+  working: WorkingYears,
+  calendars: Calendars,
+) -> List<Reading> {
+  // Every year that ends in the inscribed digits is listed, in each calendar that may be meant.
+  claim every calendar: Calendar, year: Year {
+    if could_be(inscription, calendar, year) {
+      any reading in result { reading.calendar == calendar and reading.year == year }
+    }
+  }
+
+  // Nothing else is, and each is judged by this inscription and these working years.
+  claim every reading in result {
+    could_be(inscription, reading.calendar, reading.year)
+      and reading.verdict == judge(calendars, reading.calendar, reading.year, Clues {
+        part: inscription.part,
+        weekday: inscription.weekday,
+        working: working.days(),
+      })
+  }
+
+  clues = Clues { part: inscription.part, weekday: inscription.weekday, working: working.days() }
+  years = inscription.year.full_years()
+  lunar = if inscription.calendar == :solar {
+    []
+  } else {
+    judge_each(calendars, :lunar, years, clues)
+  }
+
+  solar = if inscription.calendar == :lunar {
+    []
+  } else {
+    judge_each(calendars, :solar, years, clues)
+  }
+
+  lunar + solar
+}
+
+spec fn could_be(inscription: Inscription, calendar: Calendar, year: Int) -> Bool {
+  year % inscription.year.modulus == inscription.year.value
+    and (inscription.calendar is none or inscription.calendar == calendar)
+}
+
+fn judge_each(
+  calendars: Calendars,
+  calendar: Calendar,
+  years: [Year],
+  clues: Clues,
+) -> List<Reading> {
+  years.map(year => Reading { calendar, year, verdict: judge(calendars, calendar, year, clues) })
+}
+
+fn YearDigits.full_years(self) -> List<Year> {
+  claim every year: Year { result.has(year) == (year % @modulus == @value) }
+
+  var years = List<Year>(), next = if @value == 0 { @modulus } else { @value }
+  while next <= max_year {
+    invariant next >= 1 and next % @modulus == @value
+    invariant every year: Year {
+      years.has(year) == (year < next and year % @modulus == @value)
+    }
+
+    years.push(next)
+    next += @modulus
+  }
+
+  years
+}
