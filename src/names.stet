@@ -1,0 +1,99 @@
+// The names of months and weekdays, in Persian script and in the usual transliterations.
+import unicode
+import ./calendars { Calendar }
+import ./days { Weekday }
+import ./months { Month }
+
+// Each entry lists the spellings of one name. The first is the one that's printed.
+const lunar_months: [Str; 12] = [
+  "Muharram,Moharram,محرم,محرم الحرام",
+  "Safar,صفر,صفر المظفر",
+  "Rabi I,Rabi 1,Rabi al-Awwal,Rabi al-Avval,Rabi ol-Avval,ربیع الاول",
+  "Rabi II,Rabi 2,Rabi al-Thani,Rabi al-Sani,Rabi os-Sani,Rabi al-Akhir,ربیع الثانی,ربیع الآخر",
+  "Jumada I,Jumada 1,Jumada al-Ula,Jumada al-Awwal,Jamadi al-Avval,جمادی الاول,جمادی الاولی",
+  "Jumada II,Jumada 2,Jumada al-Thani,Jumada al-Thaniya,Jumada al-Akhira,Jamadi al-Sani,"
+    + "جمادی الثانی,جمادی الثانیه,جمادی الآخر,جمادی الآخره",
+  "Rajab,رجب,رجب المرجب",
+  "Shaban,شعبان,شعبان المعظم",
+  "Ramadan,Ramazan,Ramezan,رمضان,رمضان المبارک",
+  "Shawwal,Shavval,شوال,شوال المکرم",
+  "Dhu al-Qada,Dhu al-Qadah,Dhu'l-Qada,Zu'l-Qada,Ziqadeh,ذی القعده,ذو القعده,ذیقعده",
+  "Dhu al-Hijja,Dhu al-Hijjah,Dhu'l-Hijja,Zu'l-Hijja,Zihajjeh,ذی الحجه,ذو الحجه,ذیحجه",
+]
+
+const solar_months: [Str; 12] = [
+  "Farvardin,فروردین",
+  "Ordibehesht,Urdibihisht,اردیبهشت",
+  "Khordad,Khurdad,خرداد",
+  "Tir,تیر",
+  "Mordad,Murdad,Amordad,مرداد,امرداد",
+  "Shahrivar,شهریور",
+  "Mehr,Mihr,مهر",
+  "Aban,آبان",
+  "Azar,آذر",
+  "Dey,Day,دی",
+  "Bahman,بهمن",
+  "Esfand,Isfand,اسفند",
+]
+
+// These are in the order of `Weekday`.
+const weekdays: [Str; 7] = [
+  "Monday,Mon,Doshanbeh,Dushanba,دوشنبه,الاثنین",
+  "Tuesday,Tue,Seshanbeh,Sehshanbeh,Sishanba,سه شنبه,الثلاثاء",
+  "Wednesday,Wed,Chaharshanbeh,Chaharshanba,چهارشنبه,الاربعاء",
+  "Thursday,Thu,Panjshanbeh,Panjshanba,پنجشنبه,الخمیس",
+  "Friday,Fri,Jomeh,Juma,Adineh,جمعه,آدینه,الجمعه",
+  "Saturday,Sat,Shanbeh,Shanba,شنبه,السبت",
+  "Sunday,Sun,Yekshanbeh,Yakshanba,یکشنبه,الاحد",
+]
+
+const lunar_positions = positions_by_key(lunar_months)
+const solar_positions = positions_by_key(solar_months)
+const weekday_positions = positions_by_key(weekdays)
+
+pub fn month_title(calendar: Calendar, month: Month) -> Str {
+  spellings = match calendar {
+    :lunar => lunar_months[month - 1]
+    :solar => solar_months[month - 1]
+  }
+
+  spellings.cut(',').0
+}
+
+pub fn month_named(name: Str) -> (Calendar, Month)? {
+  key = spelling_key(name)
+  if lunar_positions.get(key) is some(position) { return (:lunar, position + 1) }
+  (:solar, try solar_positions.get(key) + 1)
+}
+
+pub fn weekday_named(name: Str) -> Weekday? {
+  Weekday.all[try weekday_positions.get(spelling_key(name))]
+}
+
+fn positions_by_key(names: [Str]) -> Map<Text, Int> {
+  var positions = Map<Text, Int>()
+  for position, spellings in names {
+    for spelling in spellings.split(',') { positions[spelling_key(spelling)] = position }
+  }
+
+  positions
+}
+
+// Drops case, accents, spaces and marks such as ʿ, and unites the Arabic and Persian forms of a
+// letter.
+fn spelling_key(name: Str) -> Text {
+  var key = ""
+  for c in unicode.lower(unicode.nfkd(name)).chars {
+    match c {
+      'ي' | 'ى' => key.push_char('ی')
+      'ك' => key.push_char('ک')
+      'ة' => key.push_char('ه')
+      'ʿ' | 'ʾ' | 'ʻ' | 'ʼ' | 'ـ' => {}
+      // A doubt, as in "Rajab?", isn't dropped, or it would be cataloged as a certainty.
+      '?' | '؟' => key.push_char(c)
+      else => if unicode.is_letter(c) or unicode.is_digit(c) { key.push_char(c) }
+    }
+  }
+
+  key
+}
