@@ -1,4 +1,5 @@
 // The lunar Hijri calendar, reckoned from a leap pattern.
+import json { Json }
 import ./days
 import ./months { MonthLengths, NewYear, Part, Placement, Year, YearLayout, max_year }
 
@@ -27,6 +28,8 @@ pub data Rules {
     "a leap year is listed twice",
     every length in month_lengths { length <= 30 }, "a lunar month has 29 or 30 days",
     month_lengths.sum() == common_year_days, "the months of a common year must add up to 354 days"
+
+Rules is Json
 
 fn Rules.is_leap(self, year: Year) -> Bool { @leap_years.has((year - 1) % @cycle_years + 1) }
 

@@ -1,0 +1,51 @@
+import ./helpers { day, lunar_rules }
+
+const example: [u8] = embed "../example/calendars.json"
+
+fn edited(from: Str, to: Str) -> Text { example.utf8_lossy().replace(from, to) }
+
+fn complaint(from: Str, to: Str) -> Text {
+  _ = parse(edited(from, to)) catch e { return e.message }
+  "accepted"
+}
+
+test "the example is read" {
+  calendars = parse(example.utf8_lossy())
+  expect calendars.lunar.rules == lunar_rules(2)
+  expect calendars.solar.new_years.get(1310) == day("1931-03-22")
+  expect parse(edited(`"cycle_years": 30`, `"epoch": "thursday"`)).lunar.rules.epoch == :thursday
+}
+
+test "mistakes in the lunar calendar" {
+  expect complaint("26, 29]", "26, 31]") == `"lunar": a leap year is past the end of the cycle`
+  expect complaint("26, 29]", "26, 26]") == `"lunar": a leap year is listed twice`
+  expect complaint("[30, 29,", "[30, 30,")
+    == `"lunar": the months of a common year must add up to 354 days`
+  expect complaint("[30, 29, 30,", "[31, 29, 29,") == `"lunar": a lunar month has 29 or 30 days`
+  expect complaint("[30, 29,", "[30,") == `"lunar.month_lengths": has the wrong number of items`
+  expect complaint(`"margin_days": 2`, `"margin_days": -1`)
+    == `"lunar.margin_days": must be 0 to 28`
+  expect complaint(`"margin_days": 2`, `"epoch": "friday"`) == `"lunar.margin_days": is needed`
+  expect complaint("cycle_years", "cycle").ends_with("Did you mean cycle_years?")
+}
+
+test "mistakes in the solar calendar" {
+  expect complaint("[31, 31,", "[31, 32,")
+    == `"solar.month_lengths": the months of a common year must add up to 365 days`
+  expect complaint("1931-03-22", "1932-03-22")
+    == `solar 1309 would last 732 days, and not 365 or 366`
+  expect complaint("1931-03-22", "1931-03-32")
+    == `"solar.new_years.*, line 12": must be a date, such as 2026-01-02`
+  expect complaint("1925-03-21", "1924-03-21") == "solar 1304 must begin in March 1925"
+  expect complaint("1931-03-22", "1931-03-23")
+    == "solar 1309 would last 367 days, and not 365 or 366"
+  expect complaint(`"1311"`, `"1310"`).contains("line 12")
+  expect complaint(`"1311"`, `"01310"`) == `"01310" in new_years isn't a year from 1 to 9000`
+}
+
+test "a damaged file is read or refused, and never crashes" (position: u16, new_byte: u8?) {
+  var damaged = copy example
+  index = Int(position) % damaged.size
+  if new_byte is some(byte) { damaged[index] = byte } else { damaged.truncate(index) }
+  _ = parse(damaged.utf8_lossy()) catch e { expect not e.message.is_empty() }
+}
