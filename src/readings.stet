@@ -17,6 +17,9 @@ pub data Inscription {
   calendar: Calendar? = none,  // The inscription names it, or one of its months.
 }
 
+// The Western year in which both calendars begin.
+pub const hijra_year = 622
+
 // Western years, which include both ends.
 pub data WorkingYears { from: time.Year, to: time.Year } where from <= to
 

@@ -1,0 +1,48 @@
+// Reads the rows of a CSV file, and gathers the mistakes in all of them.
+import csv
+import unicode
+
+// What's wrong with one row.
+pub data BadRow { message: Text }
+
+pub data Mistake { line: Int, message: Text }
+pub data Mistakes { found: List<Mistake> }
+
+// Every one of `columns` has to be there, so that a misspelled heading can't hide its evidence.
+// Other columns are ignored, and so are rows with nothing in them.
+pub fn each_row(text: Str, columns: [Str], handle: fn(csv.Reader) fails BadRow) {
+  var found = List<Mistake>()
+  {
+    var reader = csv.named_reader(text, ',')
+    reader.rename_columns(name => name.trim().lower_ascii())
+    for column in columns {
+      if not reader.names.any(name => name == column) {
+        found.push(Mistake { line: 1, message: "there's no column named {column}" })
+      }
+    }
+
+    has_columns = found.is_empty()
+    while has_columns and reader.next() {
+      if reader.row.all(content => unicode.trim(content).is_empty()) { continue }
+      handle(reader) catch e {
+        found.push(Mistake { line: reader.line, message: e.message })
+      }
+    }
+  } catch e {
+    found.push(Mistake { line: e.line, message: "{e.kind.message()}" })
+  }
+
+  if not found.is_empty() { fail Mistakes { found } }
+}
+
+pub fn cell(row: csv.Reader, column: Str) -> Str {
+  unicode.trim(row.get(column) else panic("each_row was asked to check for this column"))
+}
+
+// Reads up to four digits, which may be Western, Persian or Arabic.
+pub fn number(text: Str) -> Int? {
+  if not (1 <= text.char_count() <= 4) { return none }
+  var value = 0
+  for c in text.chars { value = value * 10 + try unicode.digit_value(c) }
+  value
+}
