@@ -1,0 +1,99 @@
+// Reads the inscriptions, as the cataloger transcribed them.
+import csv
+import ./calendars { Calendar }
+import ./days { Weekday }
+import ./months { DayOfMonth, Month, Part, max_year }
+import ./names
+import ./painters { Painters }
+import ./readings { Inscription, WorkingYears, YearDigits }
+import ./sheet { BadRow, cell }
+
+pub data Painter { name: Text, working: WorkingYears }
+pub data Entry { id: Text, painter: Painter?, inscription: Inscription }
+
+pub fn parse(text: Str, known: Painters) -> List<Entry> {
+  var entries = List<Entry>()
+  columns: List<Str> = ["id", "painter", "year", "month", "day", "weekday", "calendar"]
+  sheet.each_row(text, columns, row => entries.push(read_entry(row, known)))
+  entries
+}
+
+fn read_entry(row: csv.Reader, known: Painters) -> Entry {
+  id = cell(row, "id")
+  if id.is_empty() { fail BadRow { message: "the id is blank" } }
+  Entry {
+    id,
+    painter: read_painter(cell(row, "painter"), known),
+    inscription: read_inscription(row),
+  }
+}
+
+fn read_painter(name: Str, known: Painters) -> Painter? {
+  if name.is_empty() { return none }
+  working = known.working_years(name) else fail bad(name, "isn't among the painters")
+  Painter { name, working }
+}
+
+fn read_inscription(row: csv.Reader) -> Inscription {
+  year = read_year(cell(row, "year"))
+  (month, month_calendar) = read_month(cell(row, "month"))
+  part = part_of(month, read_day(cell(row, "day")))
+  weekday = read_weekday(cell(row, "weekday"))
+  named = read_calendar(cell(row, "calendar"))
+
+  if named is some(stated) and month_calendar is some(implied) and stated != implied {
+    fail bad(cell(row, "month"), "isn't a {stated.name} month")
+  }
+
+  if year.modulus == 1 and month is none and weekday is none {
+    fail BadRow { message: "there's no year, month or weekday" }
+  }
+
+  Inscription { year, part, weekday, calendar: named else month_calendar }
+}
+
+fn read_year(text: Str) -> YearDigits {
+  if text.is_empty() { return YearDigits { value: 0, modulus: 1 } }
+  value = sheet.number(text) else fail bad(text, "isn't a year of one to four digits")
+  modulus = 10.pow(text.char_count())
+  if modulus == 10_000 and not (1 <= value <= max_year) {
+    fail bad(text, "isn't a year from 1 to {max_year}")
+  }
+
+  YearDigits { value, modulus }
+}
+
+// A name gives away the calendar, and a number doesn't.
+fn read_month(text: Str) -> (Month?, Calendar?) {
+  if text.is_empty() { return (none, none) }
+  if sheet.number(text) is some(number) and 1 <= number <= 12 { return (number, none) }
+  (calendar, month) = names.month_named(text) else fail bad(text, "isn't a month")
+  (month, calendar)
+}
+
+fn read_day(text: Str) -> DayOfMonth? {
+  if text.is_empty() { return none }
+  if sheet.number(text) is some(number) and 1 <= number <= 32 { return number }
+  fail bad(text, "isn't a day of a month")
+}
+
+fn part_of(month: Month?, day: DayOfMonth?) -> Part {
+  match (month, day) {
+    (none, none) => :whole_year
+    (some(named), none) => :month(named)
+    (some(named), some(number)) => :day(named, number)
+    (none, some(_)) => fail BadRow { message: "a day needs a month" }
+  }
+}
+
+fn read_weekday(text: Str) -> Weekday? {
+  if text.is_empty() { return none }
+  names.weekday_named(text) else fail bad(text, "isn't a weekday")
+}
+
+fn read_calendar(text: Str) -> Calendar? {
+  if text.is_empty() { return none }
+  Calendar.from_name(text.lower_ascii()) else fail bad(text, "isn't lunar or solar")
+}
+
+fn bad(text: Str, complaint: Str) -> BadRow { BadRow { message: "\"{text}\" {complaint}" } }

@@ -1,0 +1,60 @@
+import ./painters
+
+fn entry(row: Str) -> Entry {
+  known = painters.parse("painter,from,to\nReza,1587,1635\n")
+  parse("id,painter,year,month,day,weekday,calendar\n{row}\n", known)[0]
+}
+
+fn complaint(row: Str) -> Text {
+  _ = entry(row) catch e { return e.found[0].message }
+  "accepted"
+}
+
+test "a full row" {
+  expect entry("M1,reza,۱۰۴۵,رمضان,١٢,جمعه,Lunar") == Entry {
+    id: "M1",
+    painter: Painter { name: "reza", working: WorkingYears { from: 1587, to: 1635 } },
+    inscription: Inscription {
+      year: YearDigits { value: 1045, modulus: 10_000 },
+      part: :day(9, 12),
+      weekday: :friday,
+      calendar: :lunar,
+    },
+  }
+}
+
+test "leading zeros count as inscribed digits" {
+  expect entry("M1,,45,,,,").inscription.year == YearDigits { value: 45, modulus: 100 }
+  expect entry("M1,,۰۴۵,,,,").inscription.year == YearDigits { value: 45, modulus: 1000 }
+  expect entry("M1,,00,,,,").inscription.year == YearDigits { value: 0, modulus: 100 }
+  expect entry("M1,,,9,,,").inscription.year == YearDigits { value: 0, modulus: 1 }
+}
+
+test "a month's name settles the calendar, and its number doesn't" {
+  expect entry("M1,,45,Mehr,,,").inscription.calendar == :solar
+  expect entry("M1,,45,7,,,").inscription.calendar is none
+  expect entry("M1,,45,7,,,solar").inscription.calendar == :solar
+}
+
+test "what can't be read is refused" {
+  expect complaint(",,45,,,,") == "the id is blank"
+  expect complaint("M1,Rezza,45,,,,") == `"Rezza" isn't among the painters`
+  year = each("10450", "-45", "1?45", "4.5")
+  expect complaint("M1,,{year},,,,") == "\"{year}\" isn't a year of one to four digits"
+  expect complaint("M1,,0000,,,,") == `"0000" isn't a year from 1 to 9000`
+  expect complaint("M1,,9001,,,,") == `"9001" isn't a year from 1 to 9000`
+  expect complaint("M1,,45,13,,,") == `"13" isn't a month`
+  expect complaint("M1,,45,1,0,,") == `"0" isn't a day of a month`
+  expect complaint("M1,,45,1,33,,") == `"33" isn't a day of a month`
+  expect complaint("M1,,45,,12,,") == "a day needs a month"
+  expect complaint("M1,,45,,,Fryday,") == `"Fryday" isn't a weekday`
+  expect complaint("M1,,45,,,,julian") == `"julian" isn't lunar or solar`
+  expect complaint("M1,,45,Mehr,,,lunar") == `"Mehr" isn't a lunar month`
+  expect complaint("M1,Reza,,,,,") == "there's no year, month or weekday"
+}
+
+test "any text in any cell is read or refused, and never crashes" (column: u8, text: Text) {
+  var cells: List<Text> = ["M1", "Reza", "45", "9", "12", "Friday", "lunar"]
+  cells[Int(column) % 7] = "\"{text.replace("\"", "\"\"")}\""
+  expect not complaint(cells.join(",")).is_empty()
+}
