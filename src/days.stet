@@ -31,6 +31,8 @@ pub fn only(day: Day) -> Span { Span { first: day, last: day } }
 
 pub spec fn Span.has(self, day: Int) -> Bool { @first <= day <= @last }
 
+pub fn Span.is_one_day(self) -> Bool { @first == @last }
+
 pub fn Span.widened(self, days: Size) -> Span { Span { first: @first - days, last: @last + days } }
 
 pub type Side = before | after

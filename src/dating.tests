@@ -1,0 +1,65 @@
+import time
+import ./helpers { calendars_with_margin }
+import ./readings { YearDigits }
+
+fn dated(inscription: Inscription, from: time.Year, to: time.Year, margin: u8 = 2) -> Dating {
+  date(inscription, WorkingYears { from, to }, calendars_with_margin(margin))
+}
+
+fn dates(dating: Dating) -> List<Text> { dating.kept.map(kept => kept.catalog_date) }
+
+fn ending(value: Int) -> Inscription { Inscription { year: YearDigits { value, modulus: 100 } } }
+
+test "a shortened year alone" {
+  dating = dated(ending(45), 1587, 1635)
+  expect dating.status() == :dated
+  expect dates(dating) == ["1045 AH / 17 June 1635 to 4 June 1636 (±2 days)"]
+  expect dating.kept[0].remarks == ["partly outside the working years"]
+  expect dating.dropped == [
+    "945 AH (9 June 1538 to 28 May 1539) and earlier: before the working years",
+    "1145 AH (24 June 1732 to 13 June 1733) and later: after the working years",
+    "945 SH (not dated by the solar table) and earlier: before the working years in any case",
+    "1045 SH (not dated by the solar table) and later: after the working years in any case",
+  ]
+}
+
+test "a weekday settles a day, and trims a month" {
+  day = dated(Inscription { ..ending(45), part: :day(9, 12), weekday: :wednesday }, 1600, 1650)
+  expect dates(day) == ["12 Ramadan 1045 AH / Wednesday 20 February 1636"]
+  expect day.kept[0].remarks
+    == ["reckoned as Tuesday 19 February 1636, and moved within the margin to match the weekday"]
+  expect dates(dated(Inscription { ..ending(45), part: :month(9), weekday: :friday }, 1600, 1650))
+    == ["Ramadan 1045 AH / a Friday from 8 February to 7 March 1636"]
+}
+
+test "a wrong weekday and a missing day are explained" {
+  friday = Inscription { ..ending(45), part: :day(9, 12), weekday: :friday }
+  expect dated(friday, 1600, 1650).status() == :no_fit
+  expect dated(friday, 1600, 1650).dropped[1]
+    == "12 Ramadan 1045 AH (19 February 1636): a Tuesday, with no Friday within the margin of 2 days"
+  expect dated(friday, 1600, 1650, margin: 0).dropped[1]
+    == "12 Ramadan 1045 AH (19 February 1636): a Tuesday, not a Friday"
+  expect dated(Inscription { ..ending(45), part: :day(9, 31) }, 1600, 1650).dropped[1]
+    == "31 Ramadan 1045 AH: that month has 30 days"
+}
+
+test "a reading that only the margin saves says so" {
+  expect dated(Inscription { ..ending(45), part: :day(7, 23) }, 1600, 1635).kept[0].remarks
+    == ["only the margin brings it within the working years"]
+}
+
+test "both calendars may fit, unless one is named" {
+  expect dated(ending(10), 1890, 1940).status() == :ambiguous
+  solar = dated(Inscription { ..ending(10), calendar: :solar }, 1890, 1940)
+  expect dates(solar) == ["1310 SH / 22 March 1931 to 20 March 1932"]
+  expect solar.dropped.last() == "lunar readings: the inscription names a solar month or year"
+}
+
+test "what the solar table lacks is left open" {
+  expect dated(ending(11), 1920, 1940).status() == :unchecked
+  expect dated(ending(11), 1920, 1940).unchecked
+    == ["1311 SH: the solar table has no new year day for 1312"]
+  expect dated(ending(11), 1600, 1940).status() == :provisional
+  expect dated(ending(11), 1600, 1940).unchecked[0]
+    == "1011 SH to 1211 SH: 3 years not in the solar table"
+}
