@@ -1,5 +1,6 @@
 // Reads the inscriptions, as the cataloger transcribed them.
 import csv
+import time
 import ./calendars { Calendar }
 import ./days { Weekday }
 import ./months { DayOfMonth, Month, Part, max_year }
@@ -10,6 +11,11 @@ import ./sheet { BadRow, cell }
 
 pub data Painter { name: Text, working: WorkingYears }
 pub data Entry { id: Text, painter: Painter?, inscription: Inscription }
+
+// All that's known of an unknown painter is that the painting already exists.
+pub fn Entry.working_years(self, this_year: time.Year) -> WorkingYears {
+  @painter?.working else WorkingYears { from: readings.hijra_year, to: this_year }
+}
 
 pub fn parse(text: Str, known: Painters) -> List<Entry> {
   var entries = List<Entry>()

@@ -1,0 +1,85 @@
+// These tests run the real main on a simulated machine.
+import server/scenarios { CommandResult, run_command, start_command, write_file }
+
+const calendars_json: [u8] = embed "../example/calendars.json"
+const painters_csv: [u8] = embed "../example/painters.csv"
+const header = "id,painter,year,month,day,weekday,calendar\n"
+const usual = "--calendars c.json --painters p.csv in.csv"
+
+fn with_rows(rows: Str, scene: fn()) {
+  inscriptions = "{header}{rows}"
+  scenarios.run(
+    main,
+    autostart: false,
+    files: [("c.json", calendars_json), ("p.csv", painters_csv), ("in.csv", inscriptions.bytes)],
+    scene,
+  )
+}
+
+test "the report has a paragraph for each inscription" with scenarios {
+  with_rows("A,Mu'in Musavvir,1082,Shawwal,15,Monday,\nB,Reza Abbasi,1082,Shawwal,,,\n", () => {
+    expect run_command(usual) == CommandResult {
+      stdout: """
+        A (Mu'in Musavvir, working 1635 to 1697): dated
+          fits       15 Shawwal 1082 AH / Monday 15 February 1672
+                     reckoned as Sunday 14 February 1672, and moved within the margin to match the weekday
+          dropped    solar readings: the inscription names a lunar month or year
+
+        B (Reza Abbasi, working 1587 to 1635): no fit
+          dropped    Shawwal 1082 AH (31 January to 28 February 1672): after the working years
+          dropped    solar readings: the inscription names a lunar month or year
+
+        """,
+    }
+  })
+}
+
+test "a painting by an unknown painter can't be from the future" with scenarios {
+  with_rows("A,,045,,,,\n", () => {
+    printed = run_command("--calendars c.json in.csv").stdout
+    expect printed.starts_with(
+      "A (painter unknown, 622 to {time.date(Clock.now()).year}): provisional"
+    )
+    expect printed.contains("fits       45 AH") and printed.contains("fits       1045 AH")
+    expect printed.contains("dropped    2045 AH")
+  })
+}
+
+test "an id can't forge a line of the report" with scenarios {
+  with_rows("\"A\n  fits\",,1045,,,,\n", () => {
+    expect run_command(usual).stdout.starts_with("A\u{fffd}  fits (")
+  })
+}
+
+test "mistakes are all reported, and nothing is dated" with scenarios {
+  with_rows("A,,1045,,,,\nB,Nobody,45,,,,\nC,,45,13,,,\n", () => {
+    expect run_command(usual) == CommandResult {
+      exit_code: 1,
+      stderr: "tarikh: in.csv:3: \"Nobody\" isn't among the painters\n"
+        + "tarikh: in.csv:4: \"13\" isn't a month\n",
+    }
+
+    write_file("c.json", calendars_json.replace("1925-03-21", "1925-04-21"))
+    expect run_command(usual) == CommandResult {
+      exit_code: 1,
+      stderr: "tarikh: c.json: solar 1304 must begin in March 1925\n",
+    }
+  })
+}
+
+test "no inscriptions, a missing file and a missing option" with scenarios {
+  with_rows("", () => {
+    expect run_command(usual) == CommandResult {}
+    expect run_command("--calendars x in.csv")
+      == CommandResult { exit_code: 2, stderr: "tarikh: \"x\": no such file or folder\n" }
+    expect run_command("in.csv").exit_code == 2
+  })
+}
+
+test "a reader that goes away ends the tool with 141" with scenarios {
+  with_rows("A,,45,,,,\n", () => {
+    process = start_command(usual)
+    process.close_output()
+    expect process.wait_for_exit(1m) == 141
+  })
+}
