@@ -5,6 +5,7 @@ import io
 import system
 import time
 import ./calendar_file { BadCalendars }
+import ./catalog
 import ./dating
 import ./entries
 import ./painters { Painters }
@@ -16,6 +17,7 @@ data Options {
   inscriptions: cli.File,  // CSV with id, painter, year, month, day, weekday and calendar
   calendars: cli.File,     // JSON with the leap pattern, margin, month lengths and solar new years
   painters: cli.File?,     // CSV with painter, from and to, in Western years
+  catalog: Bool,           // print catalog rows as CSV, in place of the report
 }
 
 Options is cli.Cli { inscriptions as "INSCRIPTIONS" }
@@ -39,11 +41,16 @@ fn run(options: Options) {
   this_year = time.date(Clock.now()).year
 
   io.with_stdout(add => {
+    if options.catalog { add(catalog.header()) }
     for index, entry in all_entries {
       working = entry.working_years(this_year)
       dated = dating.date(entry.inscription, working, calendars)
-      if index > 0 { add("\n") }
-      add(report.paragraph(entry, working, dated))
+      if options.catalog {
+        add(catalog.row(entry, dated))
+      } else {
+        if index > 0 { add("\n") }
+        add(report.paragraph(entry, working, dated))
+      }
     }
   }) catch e {
     fail Failure.output_lost("the output is incomplete: {e}")

@@ -1,4 +1,5 @@
 // These tests run the real main on a simulated machine.
+import csv
 import server/scenarios { CommandResult, run_command, start_command, write_file }
 
 const calendars_json: [u8] = embed "../example/calendars.json"
@@ -31,6 +32,19 @@ test "the report has a paragraph for each inscription" with scenarios {
 
         """,
     }
+  })
+}
+
+test "the catalog has a row for each inscription" with scenarios {
+  with_rows("A,Workshop of the bazaar,1320,,,,\n=B,Reza Abbasi,1010,,,,solar\n", () => {
+    rows = csv.rows(run_command("--catalog {usual}").stdout, ',')
+    expect rows.map(cells => cells.join("|")) == [
+      "id|painter|status|catalog_date|earliest|latest|unchecked|dropped",
+      "A|Workshop of the bazaar|ambiguous|1320 AH / 10 April 1902 to 29 March 1903 (±2 days)"
+        + " or 1320 SH / 21 March 1941 to 20 March 1942|1902-04-08|1942-03-20||",
+      "'=B|Reza Abbasi|unchecked||||1010 SH: the solar table has no new year day for 1010"
+        + "|lunar readings: the inscription names a solar month or year",
+    ]
   })
 }
 
