@@ -4,6 +4,10 @@ import time
 // A day is counted from 1 January 1970, which was a Thursday.
 pub type Day = time.DayNumber
 
+// These are 1 January 0 and 31 December 9999.
+const earliest_day = -719_528
+const latest_day = 2_932_896
+
 pub table Weekday | title: Str {
   monday          | "Monday"
   tuesday         | "Tuesday"
@@ -33,7 +37,15 @@ pub spec fn Span.has(self, day: Int) -> Bool { @first <= day <= @last }
 
 pub fn Span.is_one_day(self) -> Bool { @first == @last }
 
-pub fn Span.widened(self, days: Size) -> Span { Span { first: @first - days, last: @last + days } }
+pub fn Span.can_widen_by(self, days: Size) -> Bool {
+  days <= @first - earliest_day and days <= latest_day - @last
+}
+
+pub fn Span.widened(self, days: Size) -> Span {
+  require @can_widen_by(days)
+
+  Span { first: @first - days, last: @last + days }
+}
 
 pub type Side = before | after
 

@@ -14,7 +14,9 @@ pub data Entry { id: Text, painter: Painter?, inscription: Inscription }
 
 // All that's known of an unknown painter is that the painting already exists.
 pub fn Entry.working_years(self, this_year: time.Year) -> WorkingYears {
-  @painter?.working else WorkingYears { from: readings.hijra_year, to: this_year }
+  if @painter is some(painter) { return painter.working }
+  if this_year < readings.hijra_year { panic("the clock can't be before the Hijra") }
+  WorkingYears { from: readings.hijra_year, to: this_year }
 }
 
 pub fn parse(text: Str, known: Painters) -> List<Entry> {
@@ -61,7 +63,7 @@ fn read_inscription(row: csv.Reader) -> Inscription {
 fn read_year(text: Str) -> YearDigits {
   if text.is_empty() { return YearDigits { value: 0, modulus: 1 } }
   value = sheet.number(text) else fail bad(text, "isn't a year of one to four digits")
-  modulus = 10.pow(text.char_count())
+  modulus = sheet.powers_of_ten[text.char_count()]
   if modulus == 10_000 and not (1 <= value <= max_year) {
     fail bad(text, "isn't a year from 1 to {max_year}")
   }

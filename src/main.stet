@@ -1,5 +1,7 @@
 // Reads the cataloger's three files, and prints the dates. Nothing is printed if a file has a
 // mistake.
+must only panic explicitly
+
 import cli
 import io
 import system

@@ -39,10 +39,22 @@ pub fn cell(row: csv.Reader, column: Str) -> Str {
   unicode.trim(row.get(column) else panic("each_row was asked to check for this column"))
 }
 
+pub const powers_of_ten = [1, 10, 100, 1000, 10_000]
+
 // Reads up to four digits, which may be Western, Persian or Arabic.
 pub fn number(text: Str) -> Int? {
-  if not (1 <= text.char_count() <= 4) { return none }
+  claim if result is some(value) {
+    1 <= text.char_count() <= 4 and 0 <= value < powers_of_ten[text.char_count()]
+  }
+
+  digits = text.char_list()
+  if not (1 <= digits.size <= 4) { return none }
   var value = 0
-  for c in text.chars { value = value * 10 + try unicode.digit_value(c) }
+  for at, c in digits {
+    invariant 0 <= value < powers_of_ten[at]
+
+    value = value * 10 + try unicode.digit_value(c)
+  }
+
   value
 }

@@ -80,6 +80,8 @@ spec fn first_working_day(fit: Fit, clues: Clues) -> Int {
 }
 
 fn weigh(reckoned: Span, margin: Margin, clues: Clues) -> Verdict {
+  require reckoned.can_widen_by(margin)
+
   widest = reckoned.widened(margin)
   if widest.side_of(clues.working) is some(side) {
     return :outside_working_years(side, :on(reckoned))
