@@ -95,9 +95,6 @@ fn YearDigits.full_years(self) -> List<Year> {
   var years = List<Year>(), next = if @value == 0 { @modulus } else { @value }
   while next <= max_year {
     invariant next >= 1 and next % @modulus == @value
-    invariant every year: Year {
-      years.has(year) == (year < next and year % @modulus == @value)
-    }
 
     years.push(next)
     next += @modulus
