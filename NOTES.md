@@ -13,3 +13,17 @@
 5. A solar date that the table doesn't settle is never given a Western date.
 6. Every year that the inscribed digits could stand for is accounted for: it's kept, or I'm told why not.
 7. A mistake in my files is pointed out, and never turned into a date.
+
+## Other rules
+- Without a weekday, a lunar catalog date is the reckoned range with the margin beside it. With one, it's the first and last such weekday within the margin.
+- A weekday without a day of the month trims a range. It can only drop a reading at the edge of the working years.
+- A reading that overlaps the working years by one day is kept whole, and the report remarks on it.
+- An inscription with no year is tried in every year. One with no year, month or weekday is a mistake.
+- A month's name that contradicts the `calendar` column is a mistake, and so is a name with a question mark.
+- Names of months and weekdays ignore case, accents, spaces and punctuation. A painter's name ignores case.
+- A painter may be listed only once. An id may repeat, since a painting may have two inscriptions.
+- Lunar months have 29 or 30 days and add up to 354. Solar months have 29 to 32 and add up to 365.
+- The solar year Y has to begin in March of Y + 621, and 365 or 366 days after the year before it, if that's listed.
+- Neighboring readings that are all too early, all too late or all missing from the solar table share one line.
+- The readings that fit are listed from the earliest, whatever their calendar.
+- In the catalog, a cell that a spreadsheet would run as a formula gets a leading apostrophe.
