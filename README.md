@@ -51,7 +51,7 @@ Proved, for all inputs:
 - Every year up to 9000 that ends in the inscribed digits is judged, in each calendar that may be meant.
 - Given the days that a calendar reckons for a reading, it's kept exactly when some day within the margin has the inscribed weekday and lies in the working years. Its range of possible days holds every such day. A weekday is only called wrong if no day within the margin has it, and solar dates get no margin.
 - A year alone is reckoned in full, and the working years never cut it. Lunar years follow one another from the epoch with no gap or overlap, and a solar year runs from its new year day to the eve of the next.
-- A solar year that isn't in the table gets no dates, and adding to the table never changes the dates reckoned from it. A reading that the table doesn't settle is only dropped if its year would miss the working years on whichever day of March it began.
+- A solar year that isn't in the table gets no dates, and adding to the table never changes the dates reckoned from it. A reading that the table doesn't settle is only dropped if no table that the program accepts could put it in the working years.
 - No index or arithmetic can crash the program. It stops on purpose in five places, for a bug of its own or a clock set before 622.
 
 Only tested:
