@@ -31,10 +31,23 @@ pub data Rules {
 
 Rules is Json
 
-fn Rules.is_leap(self, year: Year) -> Bool { @leap_years.has((year - 1) % @cycle_years + 1) }
+fn Rules.is_leap(self, year: Year) -> Bool {
+  claim result == @has_leap_day(year)
+
+  @leap_years.has((year - 1) % @cycle_years + 1)
+}
 
 fn Rules.year_length(self, year: Year) -> Int {
   common_year_days + if @is_leap(year) { 1 } else { 0 }
+}
+
+// A leap year is a whole number of cycles after one of those that are listed.
+spec fn Rules.has_leap_day(self, year: Int) -> Bool {
+  any listed in @leap_years { (year - listed).floor_mod(@cycle_years) == 0 }
+}
+
+spec fn Rules.new_year(self, year: Int) -> Int {
+  @epoch.day + 354 * (year - 1) + range_list(1, year).count(past => @has_leap_day(past))
 }
 
 // `new_years[0]` is the first day of the year 1.
@@ -62,6 +75,8 @@ pub fn Lunar.new(take rules: Rules) -> Lunar {
 }
 
 pub fn Lunar.layout(self, year: Year) -> YearLayout {
+  claim result.new_year == @rules.new_year(year)
+
   YearLayout {
     new_year: @new_years[year - 1],
     lengths: @rules.month_lengths,
@@ -70,7 +85,19 @@ pub fn Lunar.layout(self, year: Year) -> YearLayout {
 }
 
 pub fn Lunar.place(self, year: Year, part: Part) -> Placement {
+  spec new_year = @rules.new_year(year)
+  spec is_leap = @rules.has_leap_day(year)
+
   claim result is not :needs_new_year(_)
+
+  // Every part is where the rules put it, except that with a margin each month has a 30th.
+  claim if part is :day(month, 30) and @rules.margin_days > 0 {
+    result is :on(span)
+      and span.first == span.last
+      and span.first == months.month_start(new_year, @rules.month_lengths, is_leap, month) + 29
+  } else {
+    months.is_placed(result, part, new_year, @rules.month_lengths, is_leap)
+  }
 
   layout = @layout(year)
 

@@ -43,7 +43,39 @@ pub fn YearLayout.month(self, month: Month) -> Span {
 
 pub fn YearLayout.whole(self) -> Span { Span { first: @new_year, last: @month(12).last } }
 
+// The first day of a month, or for the month 13, of the next year.
+pub spec fn month_start(new_year: Int, lengths: MonthLengths, is_leap: Bool, month: Int) -> Int {
+  require 1 <= month <= 13
+
+  new_year + lengths[..month - 1].sum() + if is_leap and month == 13 { 1 } else { 0 }
+}
+
+// Whether this is where the part belongs in such a year. A month ends on the eve of the next, and
+// a day exists if it comes before the next month does.
+pub spec fn is_placed(
+  placement: Placement,
+  part: Part,
+  new_year: Int,
+  lengths: MonthLengths,
+  is_leap: Bool,
+) -> Bool {
+  (from_month, until_month) = match part {
+    :whole_year => (1, 13)
+    :month(month) | :day(month, _) => (month, month + 1)
+  }
+
+  start = month_start(new_year, lengths, is_leap, from_month)
+  end = month_start(new_year, lengths, is_leap, until_month)
+  match (part, placement) {
+    (:whole_year | :month(_), :on(span)) => span.first == start and span.last == end - 1
+    (:day(_, day), :on(span)) => span.first == span.last == start + day - 1 and span.last < end
+    (:day(_, day), :no_such_day(length)) => length == end - start and day > length
+    else => false
+  }
+}
+
 pub fn YearLayout.place(self, part: Part) -> Placement {
+  claim is_placed(result, part, @new_year, @lengths, @is_leap)
   claim result is not :needs_new_year(_)
   claim if part is :whole_year {
     result is :on(span)
@@ -56,5 +88,29 @@ pub fn YearLayout.place(self, part: Part) -> Placement {
     :month(month) => :on(@month(month))
     :day(month, day) if day > @month_length(month) => :no_such_day(@month_length(month))
     :day(month, day) => :on(days.only(@month(month).first + day - 1))
+  }
+}
+
+// Saying more of a date never moves it: a day lies in its month, and a month in its year.
+pub proof fn parts_nest(layout: YearLayout, month: Month, day: DayOfMonth) {
+  claim layout.place(:whole_year) is :on(year)
+    and layout.place(:month(month)) is :on(span)
+    and year.has(span.first)
+    and year.has(span.last)
+    and if layout.place(:day(month, day)) is :on(date) { span.has(date.first) } else { day > 29 }
+}
+
+// No two dates of a year share a Western day, and the later date gets the later day.
+pub proof fn days_keep_their_order(
+  layout: YearLayout,
+  month: Month,
+  day: DayOfMonth,
+  later_month: Month,
+  later_day: DayOfMonth,
+) {
+  require month < later_month or (month == later_month and day < later_day)
+  claim if layout.place(:day(month, day)) is :on(date)
+      and layout.place(:day(later_month, later_day)) is :on(later) {
+    date.last < later.first
   }
 }
