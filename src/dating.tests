@@ -43,6 +43,13 @@ test "a wrong weekday and a missing day are explained" {
     == "31 Ramadan 1045 AH: that month has 30 days"
 }
 
+test "a solar day that no year has is dropped, and not left open" {
+  past_the_end = Inscription { ..ending(11), part: :day(12, 31), calendar: :solar }
+  expect dated(past_the_end, 1920, 1940).status() == :no_fit
+  expect dated(past_the_end, 1920, 1940).dropped[1]
+    == "31 Esfand 1311 SH: that month has at most 30 days"
+}
+
 test "a reading that only the margin saves says so" {
   expect dated(Inscription { ..ending(45), part: :day(7, 23) }, 1600, 1635).kept[0].remarks
     == ["only the margin brings it within the working years"]

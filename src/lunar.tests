@@ -21,15 +21,15 @@ test "every year begins where the textbook formula puts it" {
 
 test "the leap day ends the year" {
   lunar = Lunar(lunar_rules(0))
-  expect lunar.place(1045, :day(12, 30)) == :no_such_day(29)
+  expect lunar.place(1045, :day(12, 30)) == :no_such_day(:exactly(29))
   expect lunar.place(1046, :day(12, 30)) == on_day("1637-05-25")
   expect lunar.place(1047, :day(1, 1)) == on_day("1637-05-26")
 }
 
 test "with a margin, a short month may have a 30th, but no month has a 31st" {
-  expect Lunar(lunar_rules(0)).place(1045, :day(8, 30)) == :no_such_day(29)
+  expect Lunar(lunar_rules(0)).place(1045, :day(8, 30)) == :no_such_day(:exactly(29))
   expect Lunar(lunar_rules(1)).place(1045, :day(8, 30)) == on_day("1636-02-08")
-  expect Lunar(lunar_rules(2)).place(1045, :day(9, 31)) == :no_such_day(30)
+  expect Lunar(lunar_rules(2)).place(1045, :day(9, 31)) == :no_such_day(:exactly(30))
 }
 
 test "another epoch and a cycle of eight years" {

@@ -20,10 +20,13 @@ pub type NewYear = Day where -492_300 <= it <= 2_800_000
 // As much of a year as an inscription names.
 pub type Part = whole_year | month(Month) | day(Month, DayOfMonth)
 
+// How long a month is, as far as that's known. The last one's length depends on the leap day.
+pub type KnownLength = exactly(Int) | at_most(Int)
+
 // Where a calendar puts a part of a year.
 pub type Placement =
   | on(Span)
-  | no_such_day(month_length: Int)
+  | no_such_day(KnownLength)
   | needs_new_year(year: Int)  // The solar table lacks this year, and the answer depends on it.
 
 // One year of one calendar.
@@ -69,7 +72,7 @@ pub spec fn is_placed(
   match (part, placement) {
     (:whole_year | :month(_), :on(span)) => span.first == start and span.last == end - 1
     (:day(_, day), :on(span)) => span.first == span.last == start + day - 1 and span.last < end
-    (:day(_, day), :no_such_day(length)) => length == end - start and day > length
+    (:day(_, day), :no_such_day(:exactly(length))) => length == end - start and day > length
     else => false
   }
 }
@@ -86,7 +89,7 @@ pub fn YearLayout.place(self, part: Part) -> Placement {
   match part {
     :whole_year => :on(@whole())
     :month(month) => :on(@month(month))
-    :day(month, day) if day > @month_length(month) => :no_such_day(@month_length(month))
+    :day(month, day) if day > @month_length(month) => :no_such_day(:exactly(@month_length(month)))
     :day(month, day) => :on(days.only(@month(month).first + day - 1))
   }
 }

@@ -1,7 +1,7 @@
 // The solar Hijri calendar, which is known only as far as the cataloger's table goes.
 import time
 import ./days { Day, Span }
-import ./months { MonthLengths, NewYear, Part, Placement, Year, YearLayout }
+import ./months { MonthLengths, NewYear, Part, Placement, Year, YearLayout, month_start }
 
 const common_year_days = 365
 
@@ -56,8 +56,17 @@ pub fn outer_bounds(year: Year) -> Span {
   Span { first: first_of_march(year), last: first_of_march(year) + 30 + common_year_days }
 }
 
+// Whether the part is a day that even a leap year lacks.
+spec fn is_in_no_year(part: Part, lengths: MonthLengths) -> Bool {
+  part is :day(month, day)
+    and month_start(0, lengths, true, month) + day > month_start(0, lengths, true, month + 1)
+}
+
 pub fn Solar.place(self, year: Year, part: Part) -> Placement {
-  claim if not @new_years.has(year) { result == :needs_new_year(year) }
+  claim if not @new_years.has(year) {
+    result == :needs_new_year(year) or (result is :no_such_day(_) and is_in_no_year(part, @lengths))
+  }
+
   claim if result is :needs_new_year(missing) { not @new_years.has(missing) }
   claim if result is :on(span) {
     outer_bounds(year).has(span.first) and outer_bounds(year).has(span.last)
@@ -67,6 +76,14 @@ pub fn Solar.place(self, year: Year, part: Part) -> Placement {
     @new_years.get(year) == span.first
       and @new_years.get(year + 1) is some(next)
       and next == span.last + 1
+  }
+
+  // Whatever the table says, no year has this day.
+  if part is :day(month, day) {
+    longest = @lengths[month - 1] + if month == 12 { 1 } else { 0 }
+    if day > longest {
+      return :no_such_day(if month == 12 { :at_most(longest) } else { :exactly(longest) })
+    }
   }
 
   new_year = @new_years.get(year) else return :needs_new_year(year)

@@ -6,8 +6,8 @@ test "dates inside the table" {
   expect solar.place(1310, :whole_year) == :on(span("1931-03-22", "1932-03-20"))
   expect solar.place(1310, :month(7)) == :on(span("1931-09-24", "1931-10-23"))
   expect solar.place(1309, :day(12, 30)) == :on(span("1931-03-21", "1931-03-21"))
-  expect solar.place(1310, :day(12, 30)) == :no_such_day(29)
-  expect solar.place(1310, :day(7, 31)) == :no_such_day(30)
+  expect solar.place(1310, :day(12, 30)) == :no_such_day(:exactly(29))
+  expect solar.place(1310, :day(7, 31)) == :no_such_day(:exactly(30))
 }
 
 test "a year outside the table has no dates" {
@@ -22,6 +22,14 @@ test "the table's last year is known except for where it ends" {
   expect solar.place(1311, :day(12, 30)) == :needs_new_year(1312)
   expect solar.place(1311, :month(12)) == :needs_new_year(1312)
   expect solar.place(1311, :whole_year) == :needs_new_year(1312)
+}
+
+test "a day that no year has needs no new year day" {
+  solar = short_solar_table()
+  year = each(1308, 1309, 1310, 1311, 1312)
+  expect solar.place(year, :day(12, each(31, 32))) == :no_such_day(:at_most(30))
+  expect solar.place(year, :day(7, 31)) == :no_such_day(:exactly(30))
+  expect solar.place(year, :day(1, 32)) == :no_such_day(:exactly(31))
 }
 
 test "a gap in the table isn't filled in" {

@@ -2,7 +2,7 @@
 import ./calendars { Calendar, Calendars }
 import ./days { Day, Side, Span, Weekday, falls_on }
 import ./lunar { Margin }
-import ./months { Part, Placement, Year }
+import ./months { KnownLength, Part, Placement, Year }
 import ./solar
 
 // What's known of a date, apart from its year and calendar.
@@ -17,7 +17,7 @@ pub type Verdict =
   | fits(Fit)
   | outside_working_years(Side, Placement)
   | wrong_weekday(reckoned: Span)
-  | no_such_day(month_length: Int)
+  | no_such_day(KnownLength)
   | unchecked(missing_year: Int)  // It might fit, but the solar table doesn't say.
 
 // Whether a date that's reckoned to lie in this span could have been written on this day.

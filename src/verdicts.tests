@@ -61,7 +61,8 @@ test "a solar year outside the table is unchecked, unless no new year day could 
 
 test "a day that doesn't exist is only the reason within the working years" {
   calendars = calendars_with_margin(0)
-  expect judge(calendars, :lunar, 1045, clues(:day(2, 30), none, 1600, 1650)) == :no_such_day(29)
+  expect judge(calendars, :lunar, 1045, clues(:day(2, 30), none, 1600, 1650))
+    == :no_such_day(:exactly(29))
   expect judge(calendars, :lunar, 945, clues(:day(2, 30), none, 1600, 1650))
-    == :outside_working_years(:before, :no_such_day(29))
+    == :outside_working_years(:before, :no_such_day(:exactly(29)))
 }

@@ -64,7 +64,8 @@ pub fn explain(run: [Reading], inscription: Inscription, margin: Margin) -> Text
       :outside_working_years(_, placement) = first.verdict else panic("a run has one reason")
       outside(date, placement, if run.size > 1 { " and later" } else { "" }, "after")
     }
-    :no_such_day(month_length) => "{date}: that month has {month_length} days"
+    :no_such_day(:exactly(length)) => "{date}: that month has {length} days"
+    :no_such_day(:at_most(length)) => "{date}: that month has at most {length} days"
     :wrong_weekday(reckoned) => {
       wanted = (inscription.weekday else panic("only an inscribed weekday can be wrong")).title
       found = "{date} ({reckoned.in_words()}): a {weekday_of(reckoned.first).title}"
