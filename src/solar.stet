@@ -1,7 +1,9 @@
 // The solar Hijri calendar, which is known only as far as the cataloger's table goes.
 import time
 import ./days { Day, Span }
-import ./months { MonthLengths, NewYear, Part, Placement, Year, YearLayout, month_start }
+import ./months {
+  KnownLength, Month, MonthLengths, NewYear, Part, Placement, Year, YearLayout, month_start,
+}
 
 const common_year_days = 365
 
@@ -32,6 +34,7 @@ spec fn is_sound(new_years: Map<Int, Day>, year: Int, day: Day) -> Bool {
 
 pub fn Solar.new(lengths: SolarMonths, take new_years: Map<Int, Day>) -> Solar {
   require every year, _ in new_years { 1 <= year <= months.max_year }
+  claim succeeds == every year, day in old new_years { is_sound(old new_years, year, day) }
   claim if succeeds {
     result.lengths == lengths and result.new_years == old new_years
   }
@@ -56,13 +59,63 @@ pub fn outer_bounds(year: Year) -> Span {
   Span { first: first_of_march(year), last: first_of_march(year) + 30 + common_year_days }
 }
 
+spec fn days_in(month: Month, lengths: MonthLengths, is_leap: Bool) -> Int {
+  month_start(0, lengths, is_leap, month + 1) - month_start(0, lengths, is_leap, month)
+}
+
+// Whether what's said to be known is true of a month of this length, and rules the day out.
+spec fn is_too_short(known: KnownLength, day: Int, length: Int) -> Bool {
+  match known {
+    :exactly(stated) => length == stated < day
+    :at_most(stated) => length <= stated < day
+  }
+}
+
 // Whether the part is a day that even a leap year lacks.
 spec fn is_in_no_year(part: Part, lengths: MonthLengths) -> Bool {
-  part is :day(month, day)
-    and month_start(0, lengths, true, month) + day > month_start(0, lengths, true, month + 1)
+  part is :day(month, day) and day > days_in(month, lengths, true)
+}
+
+// Whether the part ends with the leap day, if the year has one.
+spec fn needs_year_end(part: Part, lengths: MonthLengths) -> Bool {
+  match part {
+    :whole_year => true
+    :month(month) => month == 12
+    :day(month, day) => month == 12 and day == lengths[11] + 1
+  }
+}
+
+// Whether the table leaves it possible that the year is a leap year, or that it's a common one.
+spec fn Solar.allows(self, year: Int, is_leap: Bool) -> Bool {
+  if @new_years.get(year) is some(day) and @new_years.get(year + 1) is some(next) {
+    next - day == if is_leap { 366 } else { 365 }
+  } else {
+    true
+  }
 }
 
 pub fn Solar.place(self, year: Year, part: Part) -> Placement {
+  // The table is asked for a new year day just when it lacks one that the answer is counted from.
+  claim (result is :needs_new_year(_))
+    == (not is_in_no_year(part, @lengths)
+      and (not @new_years.has(year)
+        or (needs_year_end(part, @lengths) and not @new_years.has(year + 1))))
+  claim if result is :needs_new_year(missing) { missing == year or missing == year + 1 }
+
+  // Days are counted from the new year day, and are right for any length that the year may have.
+  claim every is_leap: Bool {
+    if result is :on(_) and @allows(year, is_leap) {
+      @new_years.get(year) is some(day) and months.is_placed(result, part, day, @lengths, is_leap)
+    }
+  }
+
+  // So is the length of a month that's too short for the day.
+  claim every is_leap: Bool {
+    if result is :no_such_day(known) and @allows(year, is_leap) {
+      part is :day(month, day) and is_too_short(known, day, days_in(month, @lengths, is_leap))
+    }
+  }
+
   claim if not @new_years.has(year) {
     result == :needs_new_year(year) or (result is :no_such_day(_) and is_in_no_year(part, @lengths))
   }
