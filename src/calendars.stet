@@ -12,6 +12,9 @@ pub table Calendar | era: Str {
 pub data Calendars { lunar: Lunar, solar: Solar }
 
 pub fn Calendars.place(self, calendar: Calendar, year: Year, part: Part) -> Placement {
+  claim if calendar is :lunar { result == @lunar.place(year, part) }
+  claim if calendar is :solar { result == @solar.place(year, part) }
+
   match calendar {
     :lunar => @lunar.place(year, part)
     :solar => @solar.place(year, part)

@@ -3,7 +3,7 @@ import ./calendars { Calendar, Calendars }
 import ./days { Day, Side, Span, Weekday, falls_on }
 import ./lunar { Margin }
 import ./months { KnownLength, Part, Placement, Year }
-import ./solar
+import ./solar { Solar }
 
 // What's known of a date, apart from its year and calendar.
 pub data Clues { part: Part, weekday: Weekday?, working: Span }
@@ -24,6 +24,14 @@ pub type Verdict =
 pub spec fn could_mean(reckoned: Span, margin: Int, weekday: Weekday?, day: Int) -> Bool {
   reckoned.first - margin <= day <= reckoned.last + margin
     and if weekday is some(named) { falls_on(day, named) } else { true }
+}
+
+// Whether all of the days from `first` to `last` are on that side of the working years.
+spec fn lie_on(side: Side, first: Int, last: Int, working: Span) -> Bool {
+  match side {
+    :before => last < working.first
+    :after => first > working.last
+  }
 }
 
 pub fn judge(calendars: Calendars, calendar: Calendar, year: Year, clues: Clues) -> Verdict {
@@ -48,10 +56,64 @@ pub fn judge(calendars: Calendars, calendar: Calendar, year: Year, clues: Clues)
       and clues.working.has(first_working_day(fit, clues))
   }
 
+  // Its range holds every day that it could mean, even those outside the working years.
+  claim every day: Int {
+    if result is :fits(fit) and could_mean(fit.reckoned, allowed, clues.weekday, day) {
+      fit.possible.has(day)
+    }
+  }
+
   // A weekday is only called wrong if no day within the margin has it.
   claim every day: Int {
     if result is :wrong_weekday(reckoned) {
       placed == :on(reckoned) and not could_mean(reckoned, allowed, clues.weekday, day)
+    }
+  }
+
+  // The report then names the inscribed weekday and the reckoned one, so there's one of each.
+  claim if result is :wrong_weekday(reckoned) {
+    clues.weekday is not none and reckoned.first == reckoned.last
+  }
+
+  // Only the calendar says that a day doesn't exist, or that the table lacks a year.
+  claim if result is :no_such_day(length) { placed == :no_such_day(length) }
+  claim if result is :unchecked(missing) { placed == :needs_new_year(missing) }
+
+  // A date is only called too early, or too late, if every day that it could mean is.
+  claim every day: Int {
+    if result is :outside_working_years(side, _)
+        and placed is :on(reckoned)
+        and could_mean(reckoned, allowed, clues.weekday, day) {
+      lie_on(side, day, day, clues.working)
+    }
+  }
+
+  // The days shown with that reason are on that side too. They're the calendar's own, or run from
+  // one day that the date could mean to another.
+  claim if result is :outside_working_years(side, shown) and placed is :on(reckoned) {
+    shown is :on(span)
+      and lie_on(side, span.first, span.last, clues.working)
+      and (span == reckoned
+        or (could_mean(reckoned, allowed, clues.weekday, span.first)
+          and could_mean(reckoned, allowed, clues.weekday, span.last)))
+  }
+
+  // A reading with no date is shown with none, and is only put on a side if all of its year is.
+  claim if result is :outside_working_years(side, shown) and placed is not :on(_) {
+    shown == placed
+      and if calendars.place(calendar, year, :whole_year) is :on(whole) {
+        lie_on(side, whole.first, whole.last, clues.working)
+      } else {
+        calendar is :solar
+      }
+  }
+
+  // For a solar one, that holds under any table that the cataloger could supply.
+  claim every table: Solar, part: Part {
+    if result is :outside_working_years(side, :needs_new_year(_) | :no_such_day(_))
+        and calendar is :solar
+        and table.place(year, part) is :on(span) {
+      lie_on(side, span.first, span.last, clues.working)
     }
   }
 
@@ -66,7 +128,7 @@ pub fn judge(calendars: Calendars, calendar: Calendar, year: Year, clues: Clues)
   placement = calendars.place(calendar, year, clues.part)
   undated: Verdict = match placement {
     :on(reckoned) => return weigh(reckoned, calendars.margin(calendar), clues)
-    :no_such_day(month_length) => :no_such_day(month_length)
+    :no_such_day(length) => :no_such_day(length)
     :needs_new_year(missing) => :unchecked(missing)
   }
 
