@@ -1,8 +1,8 @@
 // Sums up the readings of one inscription, as the report and the catalog give them.
 import ./calendars { Calendar, Calendars }
-import ./days { Side, Span }
-import ./months { Year }
-import ./readings { Inscription, Reading, WorkingYears, readings_of }
+import ./days { Span }
+import ./readings { Inscription, WorkingYears, readings_of }
+import ./runs { runs_of }
 import ./wording
 
 pub data Kept { catalog_date: Text, possible: Span, remarks: List<Text> }
@@ -35,8 +35,8 @@ pub fn Dating.status(self) -> Status {
 pub fn date(inscription: Inscription, working: WorkingYears, calendars: Calendars) -> Dating {
   var dating = Dating {}
   readings = readings_of(inscription, working, calendars)
-  for run in readings.chunks_by(reading => (reading.calendar, line_of(reading))) {
-    reading = run[0]
+  for run in runs_of(readings) {
+    reading = run.first
     margin = calendars.margin(reading.calendar)
     match reading.verdict {
       :fits(fit) => {
@@ -65,15 +65,4 @@ pub fn date(inscription: Inscription, working: WorkingYears, calendars: Calendar
 
   dating.kept.sort_by(kept => kept.possible.first)
   dating
-}
-
-// Two digits match ninety centuries, so neighbors that fail for the same plain reason share a line.
-type Line = outside(Side) | not_in_table | its_own(Year)
-
-fn line_of(reading: Reading) -> Line {
-  match reading.verdict {
-    :outside_working_years(side, _) => :outside(side)
-    :unchecked(missing_year) if missing_year == reading.year => :not_in_table
-    :unchecked(_) | :fits(_) | :wrong_weekday(_) | :no_such_day(_) => :its_own(reading.year)
-  }
 }

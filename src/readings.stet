@@ -35,7 +35,17 @@ pub fn WorkingYears.days(self) -> Span {
 
 pub data Reading { calendar: Calendar, year: Year, verdict: Verdict }
 
-// Lists the lunar readings and then the solar ones, each from the earliest.
+// The lunar readings come first and then the solar ones, each from the earliest and none twice.
+pub spec fn are_in_order(readings: [Reading]) -> Bool {
+  every later in 0..readings.size, earlier in 0..later {
+    precedes(readings[earlier], readings[later])
+  }
+}
+
+pub spec fn precedes(a: Reading, b: Reading) -> Bool {
+  if a.calendar == b.calendar { a.year < b.year } else { a.calendar is :lunar }
+}
+
 pub fn readings_of(
   inscription: Inscription,
   working: WorkingYears,
@@ -57,6 +67,8 @@ pub fn readings_of(
         working: working.days(),
       })
   }
+
+  claim are_in_order(result)
 
   clues = Clues { part: inscription.part, weekday: inscription.weekday, working: working.days() }
   years = inscription.year.full_years()
@@ -91,10 +103,12 @@ fn judge_each(
 
 fn YearDigits.full_years(self) -> List<Year> {
   claim every year: Year { result.has(year) == (year % @modulus == @value) }
+  claim every later in 0..result.size, earlier in 0..later { result[earlier] < result[later] }
 
   var years = List<Year>(), next = if @value == 0 { @modulus } else { @value }
   while next <= max_year {
     invariant next >= 1 and next % @modulus == @value
+    invariant every year in years { year < next }
 
     years.push(next)
     next += @modulus

@@ -4,7 +4,8 @@ import ./days { Span, weekday_of }
 import ./lunar { Margin }
 import ./months { Part, Placement, Year }
 import ./names
-import ./readings { Inscription, Reading }
+import ./readings { Inscription }
+import ./runs { Run }
 import ./verdicts { Fit }
 
 // As in "12 Ramadan 1045 AH".
@@ -47,22 +48,24 @@ pub fn remarks(fit: Fit, inscription: Inscription, working: Span) -> List<Text> 
 }
 
 // Says why a run of neighboring readings wasn't kept. They share their calendar and their reason.
-pub fn explain(run: [Reading], inscription: Inscription, margin: Margin) -> Text {
-  require not run.is_empty()
-
-  first = run[0]
-  last = run[run.size - 1]
+pub fn explain(run: Run, inscription: Inscription, margin: Margin) -> Text {
+  Run { first, last } = run
   date = hijri_date(first.calendar, first.year, inscription.part)
   last_date = hijri_date(last.calendar, last.year, inscription.part)
 
   match last.verdict {
     :fits(_) => panic("a reading that fits needs no explanation")
     :outside_working_years(:before, placement) => {
-      outside(last_date, placement, if run.size > 1 { " and earlier" } else { "" }, "before")
+      outside(
+        last_date,
+        placement,
+        if run.is_one_reading() { "" } else { " and earlier" },
+        "before",
+      )
     }
     :outside_working_years(:after, _) => {
       :outside_working_years(_, placement) = first.verdict else panic("a run has one reason")
-      outside(date, placement, if run.size > 1 { " and later" } else { "" }, "after")
+      outside(date, placement, if run.is_one_reading() { "" } else { " and later" }, "after")
     }
     :no_such_day(:exactly(length)) => "{date}: that month has {length} days"
     :no_such_day(:at_most(length)) => "{date}: that month has at most {length} days"
@@ -72,8 +75,10 @@ pub fn explain(run: [Reading], inscription: Inscription, margin: Margin) -> Text
       if margin == 0 { return "{found}, not a {wanted}" }
       "{found}, with no {wanted} within the margin of {count_days(margin)}"
     }
-    :unchecked(_) if run.size > 1 =>
-      "{date} to {last_date}: {run.size} years not in the solar table"
+    :unchecked(_) if not run.is_one_reading() => {
+      count = (last.year - first.year) / inscription.year.modulus + 1
+      "{date} to {last_date}: {count} years not in the solar table"
+    }
     :unchecked(missing_year) => "{date}: the solar table has no new year day for {missing_year}"
   }
 }
