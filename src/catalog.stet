@@ -16,10 +16,10 @@ pub fn row(entry: Entry, dating: Dating) -> Text {
     entry.painter?.name else "",
     dating.status().title,
     dating.kept.map(kept => kept.catalog_date).join(" or "),
-    iso_date(dating.kept.map(kept => kept.possible.first).min()),
-    iso_date(dating.kept.map(kept => kept.possible.last).max()),
-    dating.unchecked.join("; "),
-    dating.dropped.join("; "),
+    iso_date(dating.kept.map(kept => kept.fit.possible.first).min()),
+    iso_date(dating.kept.map(kept => kept.fit.possible.last).max()),
+    dating.unchecked.map(reason => reason.text).join("; "),
+    dating.dropped.map(reason => reason.text).join("; "),
   ])
 }
 

@@ -8,6 +8,8 @@ fn dated(inscription: Inscription, from: time.Year, to: time.Year, margin: u8 = 
 
 fn dates(dating: Dating) -> List<Text> { dating.kept.map(kept => kept.catalog_date) }
 
+fn texts(lines: [Line]) -> List<Text> { lines.map(line => line.text) }
+
 fn ending(value: Int) -> Inscription { Inscription { year: YearDigits { value, modulus: 100 } } }
 
 test "a shortened year alone" {
@@ -15,7 +17,7 @@ test "a shortened year alone" {
   expect dating.status() == :dated
   expect dates(dating) == ["1045 AH / 17 June 1635 to 4 June 1636 (±2 days)"]
   expect dating.kept[0].remarks == ["partly outside the working years"]
-  expect dating.dropped == [
+  expect texts(dating.dropped) == [
     "945 AH (9 June 1538 to 28 May 1539) and earlier: before the working years",
     "1145 AH (24 June 1732 to 13 June 1733) and later: after the working years",
     "945 SH (not dated by the solar table) and earlier: before the working years in any case",
@@ -35,18 +37,18 @@ test "a weekday settles a day, and trims a month" {
 test "a wrong weekday and a missing day are explained" {
   friday = Inscription { ..ending(45), part: :day(9, 12), weekday: :friday }
   expect dated(friday, 1600, 1650).status() == :no_fit
-  expect dated(friday, 1600, 1650).dropped[1]
+  expect dated(friday, 1600, 1650).dropped[1].text
     == "12 Ramadan 1045 AH (19 February 1636): a Tuesday, with no Friday within the margin of 2 days"
-  expect dated(friday, 1600, 1650, margin: 0).dropped[1]
+  expect dated(friday, 1600, 1650, margin: 0).dropped[1].text
     == "12 Ramadan 1045 AH (19 February 1636): a Tuesday, not a Friday"
-  expect dated(Inscription { ..ending(45), part: :day(9, 31) }, 1600, 1650).dropped[1]
+  expect dated(Inscription { ..ending(45), part: :day(9, 31) }, 1600, 1650).dropped[1].text
     == "31 Ramadan 1045 AH: that month has 30 days"
 }
 
 test "a solar day that no year has is dropped, and not left open" {
   past_the_end = Inscription { ..ending(11), part: :day(12, 31), calendar: :solar }
   expect dated(past_the_end, 1920, 1940).status() == :no_fit
-  expect dated(past_the_end, 1920, 1940).dropped[1]
+  expect dated(past_the_end, 1920, 1940).dropped[1].text
     == "31 Esfand 1311 SH: that month has at most 30 days"
 }
 
@@ -59,14 +61,15 @@ test "both calendars may fit, unless one is named" {
   expect dated(ending(10), 1890, 1940).status() == :ambiguous
   solar = dated(Inscription { ..ending(10), calendar: :solar }, 1890, 1940)
   expect dates(solar) == ["1310 SH / 22 March 1931 to 20 March 1932"]
-  expect solar.dropped.last() == "lunar readings: the inscription names a solar month or year"
+  expect texts(solar.dropped).last()
+    == "lunar readings: the inscription names a solar month or year"
 }
 
 test "what the solar table lacks is left open" {
   expect dated(ending(11), 1920, 1940).status() == :unchecked
-  expect dated(ending(11), 1920, 1940).unchecked
+  expect texts(dated(ending(11), 1920, 1940).unchecked)
     == ["1311 SH: the solar table has no new year day for 1312"]
   expect dated(ending(11), 1600, 1940).status() == :provisional
-  expect dated(ending(11), 1600, 1940).unchecked[0]
+  expect dated(ending(11), 1600, 1940).unchecked[0].text
     == "1011 SH to 1211 SH: 3 years not in the solar table"
 }

@@ -131,7 +131,7 @@ fn actual(case: Case, solar: [Labeled]) -> List<Text> {
 
   dating.date(entry.inscription, entry.working_years(2000), calendars).kept.map(kept => {
     year_and_era = kept.catalog_date.cut('/').0.words().list().last_items(2).join(" ")
-    "{year_and_era} {kept.possible.first} {kept.possible.last}"
+    "{year_and_era} {kept.fit.possible.first} {kept.fit.possible.last}"
   })
 }
 

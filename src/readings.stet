@@ -87,7 +87,7 @@ pub fn readings_of(
   lunar + solar
 }
 
-spec fn could_be(inscription: Inscription, calendar: Calendar, year: Int) -> Bool {
+pub spec fn could_be(inscription: Inscription, calendar: Calendar, year: Int) -> Bool {
   year % inscription.year.modulus == inscription.year.value
     and (inscription.calendar is none or inscription.calendar == calendar)
 }

@@ -14,8 +14,8 @@ pub fn paragraph(entry: Entry, working: WorkingYears, dating: Dating) -> Text {
     for remark in kept.remarks { text.add(line("", remark)) }
   }
 
-  for reason in dating.unchecked { text.add(line("unchecked", reason)) }
-  for reason in dating.dropped { text.add(line("dropped", reason)) }
+  for reason in dating.unchecked { text.add(line("unchecked", reason.text)) }
+  for reason in dating.dropped { text.add(line("dropped", reason.text)) }
   text
 }
 
