@@ -43,6 +43,14 @@ test "mistakes in the solar calendar" {
   expect complaint(`"1311"`, `"01310"`) == `"01310" in new_years isn't a year from 1 to 9000`
 }
 
+test "the last month has to leave room for the leap day" {
+  lunar = "30, 29, 30, 29, 30, 29, 30, 29, 30, 29, 30, 29"
+  expect complaint(lunar, "29, 30, 29, 30, 29, 30, 29, 30, 29, 30, 29, 30")
+    == `"lunar": the last month must have 29 days, since a leap day is added to it`
+  expect complaint("31, 30, 30, 30, 30, 30, 29]", "31, 30, 30, 29, 29, 29, 32]")
+    == `"solar.month_lengths": the last month can't have 32 days, since a leap day is added to it`
+}
+
 test "a damaged file is read or refused, and never crashes" (position: u16, new_byte: u8?) {
   var damaged = copy example
   index = Int(position) % damaged.size

@@ -1,7 +1,7 @@
 // The lunar Hijri calendar, reckoned from a leap pattern.
 import json { Json }
 import ./days
-import ./months { MonthLengths, NewYear, Part, Placement, Year, YearLayout, max_year }
+import ./months { Month, MonthLengths, NewYear, Part, Placement, Year, YearLayout, max_year }
 
 const common_year_days = 354
 
@@ -27,7 +27,9 @@ pub data Rules {
     every year in leap_years { leap_years.count(each => each == year) == 1 },
     "a leap year is listed twice",
     every length in month_lengths { length <= 30 }, "a lunar month has 29 or 30 days",
-    month_lengths.sum() == common_year_days, "the months of a common year must add up to 354 days"
+    month_lengths.sum() == common_year_days, "the months of a common year must add up to 354 days",
+    month_lengths[11] == 29 or leap_years.is_empty(),
+    "the last month must have 29 days, since a leap day is added to it"
 
 Rules is Json
 
@@ -107,6 +109,11 @@ pub fn Lunar.place(self, year: Year, part: Part) -> Placement {
   }
 
   layout.place(part)
+}
+
+// No accepted rules give a month that the moon couldn't: each has 29 or 30 days, leap day included.
+pub proof fn months_follow_the_moon(lunar: Lunar, year: Year, month: Month) {
+  claim lunar.place(year, :month(month)) is :on(span) and 29 <= span.last - span.first + 1 <= 30
 }
 
 // Whole years follow one another from the epoch, with no day left out or counted twice.

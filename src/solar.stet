@@ -11,7 +11,8 @@ const common_year_days = 365
 const era_offset = 621
 
 pub type SolarMonths = MonthLengths
-  where it.sum() == common_year_days, "the months of a common year must add up to 365 days"
+  where it.sum() == common_year_days, "the months of a common year must add up to 365 days",
+    it[11] < 32, "the last month can't have 32 days, since a leap day is added to it"
 
 pub type TableMistake = not_in_march(year: Year) | wrong_length(year: Year, length: Int)
 
