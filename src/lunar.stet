@@ -124,3 +124,16 @@ pub proof fn years_are_whole(lunar: Lunar, year: Year) {
     and lunar.place(year + 1, :whole_year) is :on(next)
     and next.first == this.last + 1
 }
+
+// A later year begins after an earlier one has ended, and any part of it is at least a year on.
+pub proof fn years_move_on(lunar: Lunar, earlier: Year, later: Year, part: Part) {
+  require earlier < later
+  claim lunar.layout(earlier).whole().last < lunar.layout(later).new_year
+  claim if lunar.place(earlier, part) is :on(span) and lunar.place(later, part) is :on(next) {
+    next.first >= span.first + 354 and next.last >= span.last + 353
+  }
+
+  claim if lunar.rules.margin_days > 0 {
+    (lunar.place(earlier, part) is :on(_)) == (lunar.place(later, part) is :on(_))
+  }
+}

@@ -2,7 +2,9 @@
 import time
 import ./calendars { Calendar, Calendars }
 import ./days { Span, Weekday }
+import ./lunar
 import ./months { Part, Year, max_year }
+import ./solar
 import ./verdicts { Clues, Verdict, judge }
 
 // The last digits of a year. "045" has the value 45 and the modulus 1,000, and an inscription with
@@ -72,19 +74,19 @@ pub fn readings_of(
 
   clues = Clues { part: inscription.part, weekday: inscription.weekday, working: working.days() }
   years = inscription.year.full_years()
-  lunar = if inscription.calendar == :solar {
+  lunar_readings = if inscription.calendar == :solar {
     []
   } else {
     judge_each(calendars, :lunar, years, clues)
   }
 
-  solar = if inscription.calendar == :lunar {
+  solar_readings = if inscription.calendar == :lunar {
     []
   } else {
     judge_each(calendars, :solar, years, clues)
   }
 
-  lunar + solar
+  lunar_readings + solar_readings
 }
 
 pub spec fn could_be(inscription: Inscription, calendar: Calendar, year: Int) -> Bool {
@@ -115,4 +117,29 @@ fn YearDigits.full_years(self) -> List<Year> {
   }
 
   years
+}
+
+// The report says "and earlier" or "and later" without saying how far. That's true all the way: if
+// a year is too early, so is every year before it, and likewise for one that's too late.
+pub proof fn sides_keep_their_order(
+  calendars: Calendars,
+  calendar: Calendar,
+  earlier: Year,
+  later: Year,
+  clues: Clues,
+  working: WorkingYears,
+) {
+  require earlier < later, clues.working == working.days()
+  claim if judge(calendars, calendar, later, clues) is :outside_working_years(:before, _) {
+    judge(calendars, calendar, earlier, clues) is :outside_working_years(:before, _)
+  }
+
+  claim if judge(calendars, calendar, earlier, clues) is :outside_working_years(:after, _) {
+    judge(calendars, calendar, later, clues) is :outside_working_years(:after, _)
+  }
+
+  match calendar {
+    :lunar => lunar.years_move_on(calendars.lunar, earlier, later, clues.part)
+    :solar => solar.years_move_on(earlier, later, working.from, working.to)
+  }
 }

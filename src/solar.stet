@@ -157,3 +157,13 @@ pub proof fn is_never_guessed(table: Solar, longer: Solar, year: Year, part: Par
   claim table.place(year, part) is :needs_new_year(_)
     or table.place(year, part) == longer.place(year, part)
 }
+
+// The outer bounds of two years overlap, but only in March, and so never across 1 January.
+pub proof fn years_move_on(earlier: Year, later: Year, from: time.Year, to: time.Year) {
+  require earlier < later
+
+  spec first_day = time.Date { year: from, month: 1, day: 1 }.day_number()
+  spec last_day = time.Date { year: to, month: 12, day: 31 }.day_number()
+  claim if outer_bounds(later).first < first_day { outer_bounds(earlier).last < first_day }
+  claim if outer_bounds(earlier).last > last_day { outer_bounds(later).first > last_day }
+}
