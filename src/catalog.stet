@@ -1,7 +1,7 @@
 // The catalog as CSV, with one row for each inscription.
 import csv
 import time
-import ./dating { Dating }
+import ./dating { Dating, Kept }
 import ./days { Day }
 import ./entries { Entry }
 
@@ -9,9 +9,26 @@ pub fn header() -> Text {
   line(["id", "painter", "status", "catalog_date", "earliest", "latest", "unchecked", "dropped"])
 }
 
-// `earliest` and `latest` enclose every reading that fits, with its margin.
-pub fn row(entry: Entry, dating: Dating) -> Text {
-  line([
+pub fn row(entry: Entry, dating: Dating) -> Text { line(cells_of(entry, dating)) }
+
+// These are positions in the header.
+const earliest = 4
+const latest = 5
+
+fn cells_of(entry: Entry, dating: Dating) -> List<Text> {
+  claim result.size == 8
+
+  // Read back as dates, `earliest` and `latest` enclose every reading that fits, with its margin,
+  // and no more. If none fits, they're blank.
+  claim if dating.kept.is_empty() {
+    result[earliest].is_empty() and result[latest].is_empty()
+  } else {
+    time.Date.parse(result[earliest]) is some(from)
+      and time.Date.parse(result[latest]) is some(to)
+      and are_bounds(from.day_number(), to.day_number(), dating.kept)
+  }
+
+  [
     entry.id,
     entry.painter?.name else "",
     dating.status().title,
@@ -20,7 +37,15 @@ pub fn row(entry: Entry, dating: Dating) -> Text {
     iso_date(dating.kept.map(kept => kept.fit.possible.last).max()),
     dating.unchecked.map(reason => reason.text).join("; "),
     dating.dropped.map(reason => reason.text).join("; "),
-  ])
+  ]
+}
+
+spec fn are_bounds(first: Int, last: Int, all: [Kept]) -> Bool {
+  (every kept in all {
+    first <= kept.fit.possible.first and kept.fit.possible.last <= last
+  })
+    and (any kept in all { kept.fit.possible.first == first })
+    and (any kept in all { kept.fit.possible.last == last })
 }
 
 fn iso_date(day: Day?) -> Text { "{time.Date.from_day_number(day else return "")}" }
