@@ -23,7 +23,7 @@
 - Names of months and weekdays ignore case, accents, spaces and punctuation. A painter's name ignores case.
 - A painter may be listed only once. An id may repeat, since a painting may have two inscriptions.
 - Lunar months have 29 or 30 days and add up to 354. Solar months have 29 to 32 and add up to 365. The last month has to stay within those lengths when it gets the leap day.
-- The solar year Y has to begin in March of Y + 621, and 365 or 366 days after the year before it, if that's listed.
+- The solar year Y has to begin in March of Y + 621, and after the last listed year by 365 or 366 days for each year since.
 - A solar day that no year has, such as 31 Esfand, is dropped whether or not its year is in the table.
 - Neighboring readings that are all too early, all too late or all missing from the solar table share one line.
 - The readings that fit are listed from the earliest, whatever their calendar.

@@ -39,6 +39,8 @@ test "mistakes in the solar calendar" {
   expect complaint("1925-03-21", "1924-03-21") == "solar 1304 must begin in March 1925"
   expect complaint("1931-03-22", "1931-03-23")
     == "solar 1309 would last 367 days, and not 365 or 366"
+  expect complaint(`"1340": "1961-03-21"`, `"1341": "1962-03-12"`)
+    == "solar 1339 and 1341 would begin 721 days apart, and not 730 to 732"
   expect complaint(`"1311"`, `"1310"`).contains("line 12")
   expect complaint(`"1311"`, `"01310"`) == `"01310" in new_years isn't a year from 1 to 9000`
 }

@@ -14,18 +14,26 @@ pub type SolarMonths = MonthLengths
   where it.sum() == common_year_days, "the months of a common year must add up to 365 days",
     it[11] < 32, "the last month can't have 32 days, since a leap day is added to it"
 
-pub type TableMistake = not_in_march(year: Year) | wrong_length(year: Year, length: Int)
+pub type TableMistake =
+  | not_in_march(year: Year)
+  | wrong_length(year: Year, length: Int)
+  | wrong_gap(year: Year, next_listed: Year, length: Int)
 
 pub fn TableMistake.explain(self) -> Text {
   match self {
     :not_in_march(year) => "solar {year} must begin in March {year + era_offset}"
     :wrong_length(year, length) => "solar {year} would last {length} days, and not 365 or 366"
+    :wrong_gap(year, next_listed, length) => {
+      count = next_listed - year
+      "solar {year} and {next_listed} would begin {length} days apart, and not {365 * count} to {366 * count}"
+    }
   }
 }
 
 // The table may have gaps.
 pub type Solar { pub readonly lengths: SolarMonths, pub readonly new_years: Map<Int, Day> }
   claim every year, day in @new_years { is_sound(@new_years, year, day) }
+  claim are_years_apart(@new_years, months.max_year + 1)
 
 spec fn is_sound(new_years: Map<Int, Day>, year: Int, day: Day) -> Bool {
   1 <= year <= months.max_year
@@ -33,9 +41,22 @@ spec fn is_sound(new_years: Map<Int, Day>, year: Int, day: Day) -> Bool {
     and if new_years.get(year + 1) is some(next) { 365 <= next - day <= 366 } else { true }
 }
 
+// Whether years of 365 or 366 days can fill the time between any two listed before `end`.
+spec fn are_years_apart(new_years: Map<Int, Day>, end: Int) -> Bool {
+  every year, day in new_years {
+    every later, later_day in new_years {
+      if year < later < end {
+        365 * (later - year) <= later_day - day <= 366 * (later - year)
+      }
+    }
+  }
+}
+
 pub fn Solar.new(lengths: SolarMonths, take new_years: Map<Int, Day>) -> Solar {
   require every year, _ in new_years { 1 <= year <= months.max_year }
-  claim succeeds == every year, day in old new_years { is_sound(old new_years, year, day) }
+  claim succeeds
+    == (are_years_apart(old new_years, months.max_year + 1)
+      and every year, day in old new_years { is_sound(old new_years, year, day) })
   claim if succeeds {
     result.lengths == lengths and result.new_years == old new_years
   }
@@ -47,7 +68,33 @@ pub fn Solar.new(lengths: SolarMonths, take new_years: Map<Int, Day>) -> Solar {
     }
   }
 
+  check_gaps(new_years)
   Solar { lengths, new_years }
+}
+
+// A mistyped day beside a gap has no neighbor to contradict it, but the years across the gap may.
+fn check_gaps(new_years: Map<Int, Day>) {
+  require every year, _ in new_years { 1 <= year <= months.max_year }
+  claim succeeds == are_years_apart(new_years, months.max_year + 1)
+
+  var previous: (Year, Day)? = none
+  for year in 1..months.max_year + 1 {
+    invariant are_years_apart(new_years, year)
+    invariant if previous is some((listed, day)) { listed < year and new_years.get(listed) == day }
+    invariant every listed, _ in new_years {
+      if listed < year { previous is some((latest, _)) and listed <= latest }
+    }
+
+    day = new_years.get(year) else continue
+    if previous is some((listed, listed_day)) {
+      length = day - listed_day
+      if not (365 * (year - listed) <= length <= 366 * (year - listed)) {
+        fail TableMistake.wrong_gap(listed, year, length)
+      }
+    }
+
+    previous = (year, day)
+  }
 }
 
 fn first_of_march(year: Year) -> NewYear {

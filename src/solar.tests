@@ -45,3 +45,10 @@ test "a mistyped new year day is refused" {
   expect solar_table([(1309, "1930-03-21"), (1310, "1931-03-23")]) fails :wrong_length(1309, 367)
   expect solar_table([(1309, "1930-03-21"), (1310, "1931-03-20")]) fails :wrong_length(1309, 364)
 }
+
+test "a mistyped new year day is refused across a gap too" {
+  expect solar_table([(1311, "1932-03-12"), (1309, "1930-03-21")]) fails :wrong_gap(1309, 1311, 722)
+  expect solar_table([(1309, "1930-03-21"), (1311, "1932-03-19")]) fails :wrong_gap(1309, 1311, 729)
+  expect solar_table([(1309, "1930-03-21"), (1311, "1932-03-23")]) fails :wrong_gap(1309, 1311, 733)
+  expect solar_table([(1309, "1930-03-21"), (1311, each("1932-03-20", "1932-03-22"))]) succeeds
+}
