@@ -1,6 +1,8 @@
 // These tests run the real main on a simulated machine.
 import csv
 import server/scenarios { CommandResult, run_command, start_command, write_file }
+import ./cases
+import ./model
 
 const calendars_json: [u8] = embed "../example/calendars.json"
 const painters_csv: [u8] = embed "../example/painters.csv"
@@ -95,5 +97,19 @@ test "a reader that goes away ends the tool with 141" with scenarios {
     process = start_command(usual)
     process.close_output()
     expect process.wait_for_exit(1m) == 141
+  })
+}
+
+test "the report and the catalog are those of a model that counts off days" (seed: u64)
+    with scenarios {
+  with_rows("", () => {
+    case = cases.some_case(seed, time.date(Clock.now()).year)
+    write_file("c.json", cases.calendars_json(case.tables))
+    write_file("p.csv", cases.painters_csv(case.rows))
+    write_file("in.csv", cases.inscriptions_csv(case.rows))
+    expected = model.printed_for(case)
+
+    expect run_command(usual) == CommandResult { stdout: expected.paragraphs.join("\n") }
+    expect csv.rows(run_command("--catalog {usual}").stdout, ',')[1..] == expected.catalog_rows
   })
 }

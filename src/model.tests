@@ -1,143 +1,278 @@
-// Compares the program, from a CSV row to the readings that it keeps, with a model that counts off
-// the days one at a time. The model shares no code with the program.
-import sim
+// A slow model of the whole program, which counts off days one at a time and writes what should be
+// printed. It shares no code with the program. main.tests compares the two.
 import time
-import ./calendars { Calendars }
-import ./dating
-import ./days { Weekday }
-import ./entries
-import ./helpers { day, lunar_rules, solar_table }
-import ./lunar { Lunar, Rules }
-import ./months { Year }
-import ./painters
+import ./cases { Case, Row, Tables, date_of, month_titles, weekday_titles }
 
-// The ranges overlap in both calendars, so that most cases have readings to weigh.
-data Case {
-  is_leap: [Bool; 8],
-  margin: Int,
-  from: Int,
-  years_worked: Int,
-  year: Int,
-  digit_count: Int,
-  month: Int,  // 0 if it isn't inscribed
-  day: Int?,
-  weekday: Weekday?,
+// What becomes of one year of one calendar. All but `early` and `late` hold a whole line's text.
+type Outcome =
+  | fits(Fit)
+  | early(date: Text, reason: Text)
+  | late(date: Text, reason: Text)
+  | impossible(Text)
+  | unlisted
+  | unfinished(Text)
+
+data Fit { text: Text, remarks: List<Text>, first: Int, last: Int }
+data Lists { fits: List<Fit> = [], unchecked: List<Text> = [], dropped: List<Text> = [] }
+
+// The days of a year that the row names.
+fn named_days(row: Row, new_year: Int, lengths: [Int], is_leap: Bool) -> List<Int> {
+  cases.days_of_year(new_year, lengths, is_leap)
+    .filter(
+      each_day => (row.month == 0 or row.month == each_day.month)
+        and (row.day == 0 or row.day == each_day.day)
+    )
+    .map(each_day => each_day.number)
 }
 
-data Labeled { day: Int, year: Int, month: Int, day_of_month: Int }
+fn month_length(row: Row, lengths: [Int], is_leap: Bool) -> Int {
+  named_days(Row { ..row, day: 0 }, 0, lengths, is_leap).size
+}
 
-fn some_case(is_leap: [Bool; 8], weekday: Weekday?) -> Case {
-  month = [0, 1, 12, 1 + Sim.below(12)][Sim.below(4)]
-  has_day = month != 0 and Sim.below(4) > 0
-  Case {
-    is_leap,
-    margin: Sim.below(5),
-    from: 1928 + Sim.below(12),
-    years_worked: 1 + Sim.below(12),
-    year: 1305 + Sim.below(70),
-    digit_count: 1 + Sim.below(4),
-    month,
-    day: if has_day { [1, 29, 30, 1 + Sim.below(32)][Sim.below(4)] } else { none },
-    weekday,
+fn lunar_outcome(tables: Tables, row: Row, year: Int) -> Outcome {
+  new_year = tables.lunar_new_years[year - 1]
+  next_new_year = tables.lunar_new_years[year]
+  is_leap = next_new_year - new_year == 355
+  var days = named_days(row, new_year, tables.lunar_lengths, is_leap)
+  if days.is_empty() and row.day == 30 and tables.margin > 0 {
+    days = named_days(Row { ..row, day: 29 }, new_year, tables.lunar_lengths, is_leap)
+      .map(day => day + 1)
   }
+
+  date = hijri(row, "AH", year)
+  if not days.is_empty() { return dated_outcome(row, date, days, tables.margin) }
+  if date_of(next_new_year - 1 + tables.margin).year < row.from { return :early(date, "") }
+  if date_of(new_year - tables.margin).year > row.to { return :late(date, "") }
+  :impossible("{date}: that month has {month_length(row, tables.lunar_lengths, is_leap)} days")
 }
 
-// A made-up table for 1300 to 1340, in which every fourth year is a leap year.
-fn solar_days() -> List<Labeled> {
-  var all = List<Labeled>(), today = Int(day("1921-03-21"))
-  for year in 1300..=1340 {
-    for month in 1..=12 {
-      length = if month <= 6 { 31 } else if month < 12 or year % 4 == 0 { 30 } else { 29 }
-      for day_of_month in 1..=length {
-        all.push(Labeled { day: today, year, month, day_of_month })
-        today += 1
-      }
+fn solar_outcome(tables: Tables, row: Row, year: Int) -> Outcome {
+  date = hijri(row, "SH", year)
+  lengths = tables.solar_lengths
+  var undated = Outcome.unlisted
+  if named_days(row, 0, lengths, true).is_empty() {
+    hedge = if row.month == 12 { "at most " } else { "" }
+    undated = :impossible("{date}: that month has {hedge}{month_length(row, lengths, true)} days")
+  } else if tables.solar_new_years.get(year) is some(new_year) {
+    // Without the next new year day, the year could be of either kind.
+    kinds: List<Bool> = if tables.solar_new_years.get(year + 1) is some(next) {
+      [next - new_year == 366]
+    } else {
+      [false, true]
+    }
+
+    answers = kinds.map(is_leap => named_days(row, new_year, lengths, is_leap))
+    if answers.any(days => days != answers[0]) {
+      undated = :unfinished("{date}: the solar table has no new year day for {year + 1}")
+    } else if answers[0].is_empty() {
+      undated = :impossible("{date}: that month has {lengths[11]} days")
+    } else {
+      return dated_outcome(row, date, answers[0], 0)
     }
   }
 
-  all
+  // A solar year runs from one March to the next.
+  (shown, hedge) = if undated is :impossible(_) {
+    (date, "")
+  } else {
+    ("{date} (not dated by the solar table)", " in any case")
+  }
+
+  if year + 622 < row.from { return :early(shown, hedge) }
+  if year + 621 > row.to { return :late(shown, hedge) }
+  undated
 }
 
-fn lunar_days(case: Case) -> List<Labeled> {
-  var all = List<Labeled>(), today = Int(day("0622-07-19"))
-  for year in 1..=1385 {
-    for month in 1..=12 {
-      length = if month % 2 == 1 or (month == 12 and case.is_leap[(year - 1) % 8]) {
-        30
-      } else {
-        29
-      }
+fn dated_outcome(row: Row, date: Str, reckoned: [Int], margin: Int) -> Outcome {
+  var sighted = List<Int>()
+  for day in reckoned[0] - margin..=reckoned[reckoned.size - 1] + margin { sighted.push(day) }
+  meant = sighted.filter(day => row.weekday == "" or row.weekday == weekday_of(day))
 
-      has_sighted_30th = case.margin > 0 and case.day == 30
-      if year >= 1335 {
-        for day_of_month in 1..=if has_sighted_30th { 30 } else { length } {
-          all.push(Labeled { day: today + day_of_month - 1, year, month, day_of_month })
-        }
-      }
+  for (days, shown) in [(sighted, copy reckoned), (meant, meant)] {
+    if days.is_empty() {
+      found = "{date} ({in_words(reckoned)}): a {weekday_of(reckoned[0])}"
+      if margin == 0 { return :impossible("{found}, not a {row.weekday}") }
+      return :impossible("{found}, with no {row.weekday} within the margin of {count_days(margin)}")
+    }
 
-      today += length
+    if days.all(day => date_of(day).year < row.from) {
+      return :early("{date} ({in_words(shown)})", "")
+    }
+
+    if days.all(day => date_of(day).year > row.to) {
+      return :late("{date} ({in_words(shown)})", "")
     }
   }
 
-  all
-}
-
-fn digits(case: Case) -> Text { "{case.year}".last_bytes(case.digit_count) }
-
-// Gives each reading that fits as its year, its era, and its first and last possible days.
-fn expected(case: Case, labeled: [Labeled], era: Str, margin: Int) -> List<Text> {
-  var possible = Map<Int, List<Int>>()
-  inscribed = digits(case)
-  for each_day in labeled {
-    if case.month != 0 and each_day.month != case.month { continue }
-    if case.day is some(number) and each_day.day_of_month != number { continue }
-    if not "{each_day.year}".ends_with(inscribed) { continue }
-    for meant in each_day.day - margin..=each_day.day + margin {
-      weekday = Weekday.all[time.Date.from_day_number(meant).weekday() - 1]
-      if case.weekday is none or case.weekday == weekday {
-        possible.get_or_insert(each_day.year, []).push(meant)
-      }
-    }
-  }
-
-  possible
-    .filter((_, meant) => meant.any(number => {
-      case.from <= time.Date.from_day_number(number).year < case.from + case.years_worked
-    }))
-    .map((year, meant) => "{year} {era} {meant.sorted()[0]} {meant.sorted()[meant.size - 1]}")
-}
-
-fn actual(case: Case, solar: [Labeled]) -> List<Text> {
-  var leap_years = List<Year>()
-  for index, is_leap in case.is_leap {
-    if is_leap { leap_years.push(index + 1) }
-  }
-
-  new_years = solar
-    .filter(first => first.month == 1 and first.day_of_month == 1)
-    .map(first => (first.year, "{time.Date.from_day_number(first.day)}"))
-  calendars = Calendars {
-    lunar: Lunar(Rules { ..lunar_rules(case.margin), cycle_years: 8, leap_years }),
-    solar: solar_table(new_years.map(((year, date)) => (year, date[..]))),
-  }
-
-  month = if case.month == 0 { "" } else { "{case.month}" }
-  day_cell = if case.day is some(number) { "{number}" } else { "" }
-  entry = entries.parse(
-    "id,painter,year,month,day,weekday,calendar\n"
-      + "A,P,{digits(case)},{month},{day_cell},{case.weekday?.title else ""},\n",
-    painters.parse("painter,from,to\nP,{case.from},{case.from + case.years_worked - 1}\n"),
-  )[0]
-
-  dating.date(entry.inscription, entry.working_years(2000), calendars).kept.map(kept => {
-    year_and_era = kept.catalog_date.cut('/').0.words().list().last_items(2).join(" ")
-    "{year_and_era} {kept.fit.possible.first} {kept.fit.possible.last}"
+  :fits(Fit {
+    text: "{date} / {western(row, reckoned, meant, margin)}",
+    remarks: remarks(row, reckoned, if row.weekday == "" { reckoned } else { meant[..] }),
+    first: meant[0],
+    last: meant[meant.size - 1],
   })
 }
 
-test "the readings kept are those found by counting days" (is_leap: [Bool; 8], weekday: Weekday?) {
-  case = some_case(is_leap, weekday)
-  solar = solar_days()
-  all = expected(case, lunar_days(case), "AH", case.margin) + expected(case, solar, "SH", 0)
-  expect actual(case, solar).sorted() == all.sorted()
+fn western(row: Row, reckoned: [Int], meant: [Int], margin: Int) -> Text {
+  if row.weekday == "" and margin == 0 { return in_words(reckoned) }
+  if row.weekday == "" { return "{in_words(reckoned)} (±{count_days(margin)})" }
+  if meant.size == 1 { return "{row.weekday} {in_words(meant)}" }
+  "a {row.weekday} from {in_words(meant)}"
+}
+
+fn remarks(row: Row, reckoned: [Int], quoted: [Int]) -> List<Text> {
+  var all = List<Text>()
+  if reckoned.size == 1 and quoted != reckoned {
+    day = "{weekday_of(reckoned[0])} {in_words(reckoned)}"
+    all.push("reckoned as {day}, and moved within the margin to match the weekday")
+  }
+
+  worked = quoted.count(day => row.from <= date_of(day).year <= row.to)
+  if worked == 0 {
+    all.push("only the margin brings it within the working years")
+  }
+
+  if 0 < worked < quoted.size { all.push("partly outside the working years") }
+  all
+}
+
+fn weekday_of(day: Int) -> Str { weekday_titles[date_of(day).weekday() - 1] }
+
+fn count_days(count: Int) -> Text {
+  if count == 1 { "1 day" } else { "{count} days" }
+}
+
+fn hijri(row: Row, era: Str, year: Int) -> Text {
+  day = if row.day == 0 { "" } else { "{row.day} " }
+  month = if row.month == 0 { "" } else { "{month_titles(era)[row.month - 1]} " }
+  "{day}{month}{year} {era}"
+}
+
+fn in_words(days: [Int]) -> Text {
+  [first, last] = [days[0], days[days.size - 1]].map(day => {
+    date = date_of(day)
+    ["{date.day}", "{time.month_names[date.month - 1]}", "{date.year}"]
+  }) else panic("there are two ends")
+
+  // The start leaves out whatever its ending shares with the end.
+  var size = 3
+  while size > 0 and first[size - 1] == last[size - 1] { size -= 1 }
+  if size == 0 { last.join(" ") } else { "{first[..size].join(" ")} to {last.join(" ")}" }
+}
+
+// Goes through the years that end in the row's digits, from the earliest.
+fn add_years(edit lists: Lists, tables: Tables, row: Row, era: Str) {
+  var early = List<Int>(), late = List<Int>(), outcomes = List<(Int, Outcome)>()
+  for year in cases.years_ending_in(row.digits) {
+    // Counting off every day of 9,000 years would be too slow, so the distant ones are left out.
+    begins = if era == "AH" { date_of(tables.lunar_new_years[year - 1]).year } else { year + 621 }
+    if begins < row.from - 3 {
+      early.push(year)
+      continue
+    }
+
+    if begins > row.to + 3 {
+      late.push(year)
+      continue
+    }
+
+    match outcome_of(tables, row, era, year) {
+      :early(_, _) => early.push(year)
+      :late(_, _) => late.push(year)
+      other => outcomes.push((year, other))
+    }
+  }
+
+  if early.last() is some(year) {
+    :early(date, hedge) =
+      outcome_of(tables, row, era, year) else panic("it's distant, or was counted")
+    others = if early.size > 1 { " and earlier" } else { "" }
+    lists.dropped.push("{date}{others}: before the working years{hedge}")
+  }
+
+  for neighbors in outcomes.chunks_by(((_, outcome)) => outcome) {
+    (year, outcome) = neighbors[0]
+    match outcome {
+      :fits(fit) => lists.fits.push(fit)
+      :impossible(text) => lists.dropped.push(text)
+      :unfinished(text) => lists.unchecked.push(text)
+      :unlisted if neighbors.size == 1 => {
+        lists.unchecked.push(
+          "{hijri(row, era, year)}: the solar table has no new year day for {year}"
+        )
+      }
+      :unlisted => {
+        last = hijri(row, era, neighbors[neighbors.size - 1].0)
+        lists.unchecked.push(
+          "{hijri(row, era, year)} to {last}: {neighbors.size} years not in the solar table"
+        )
+      }
+      :early(_, _) | :late(_, _) => panic("those were set aside")
+    }
+  }
+
+  if late.first() is some(year) {
+    :late(date, hedge) =
+      outcome_of(tables, row, era, year) else panic("it's distant, or was counted")
+    others = if late.size > 1 { " and later" } else { "" }
+    lists.dropped.push("{date}{others}: after the working years{hedge}")
+  }
+}
+
+fn outcome_of(tables: Tables, row: Row, era: Str, year: Int) -> Outcome {
+  if era == "AH" { lunar_outcome(tables, row, year) } else { solar_outcome(tables, row, year) }
+}
+
+fn lists_for(tables: Tables, row: Row) -> Lists {
+  var lists = Lists {}
+  if row.calendar != "solar" { add_years(edit lists, tables, row, "AH") }
+  if row.calendar != "lunar" { add_years(edit lists, tables, row, "SH") }
+  if row.calendar != "" {
+    other = if row.calendar == "lunar" { "solar" } else { "lunar" }
+    lists.dropped.push("{other} readings: the inscription names a {row.calendar} month or year")
+  }
+
+  lists.fits.sort_by(fit => fit.first)
+  lists
+}
+
+table status(fits: Int, unchecked: Int) -> Str {
+  0 | 0 => "no fit"
+  1 | 0 => "dated"
+  _ | 0 => "ambiguous"
+  0 | _ => "unchecked"
+  _ | _ => "provisional"
+}
+
+pub data Printed { paragraphs: List<Text> = [], catalog_rows: List<List<Text>> = [] }
+
+pub fn printed_for(case: Case) -> Printed {
+  var printed = Printed {}
+  for index, row in case.rows {
+    Lists { fits, unchecked, dropped } = lists_for(case.tables, row)
+    title = status(fits.size, unchecked.size)
+    who = if row.painter == "" { "painter unknown," } else { "{row.painter}, working" }
+    var text = "M{index} ({who} {row.from} to {row.to}): {title}\n"
+    for fit in fits {
+      text.add("  fits       {fit.text}\n")
+      for remark in fit.remarks { text.add("             {remark}\n") }
+    }
+
+    for line in unchecked { text.add("  unchecked  {line}\n") }
+    for line in dropped { text.add("  dropped    {line}\n") }
+    printed.paragraphs.push(text)
+
+    ends = fits.flat_map(fit => [fit.first, fit.last]).sorted().map(day => "{date_of(day)}")
+    printed.catalog_rows.push([
+      "M{index}",
+      row.painter,
+      title,
+      fits.map(fit => fit.text).join(" or "),
+      ends.first() else "",
+      ends.last() else "",
+      unchecked.join("; "),
+      dropped.join("; "),
+    ])
+  }
+
+  printed
 }

@@ -1,0 +1,231 @@
+// Makes up calendars and inscriptions for model.tests, and writes them as a cataloger's files.
+import random { Rng }
+import time
+
+pub data Tables {
+  epoch: Text,
+  cycle_years: Int,
+  leap_years: List<Int>,
+  lunar_lengths: List<Int>,
+  margin: Int,
+  lunar_new_years: List<Int>,  // These are counted from the rules above, from the year 1 to 9001.
+  solar_lengths: List<Int>,
+  solar_new_years: Map<Int, Int>,
+}
+
+// What isn't inscribed is blank or 0.
+pub data Row {
+  painter: Text,
+  from: Int,
+  to: Int,
+  digits: Text,
+  month: Int,
+  day: Int,
+  weekday: Text,
+  calendar: Text,
+  is_month_named: Bool,  // The month's name gives the calendar, whose own column is blank.
+}
+
+pub data Case { tables: Tables, rows: List<Row> }
+pub data HijriDay { number: Int, month: Int, day: Int }
+
+pub const weekday_titles = [
+  "Monday", "Tuesday", "Wednesday", "Thursday", "Friday", "Saturday", "Sunday",
+]
+
+pub fn month_titles(era: Str) -> List<Str> {
+  lunar = "Muharram,Safar,Rabi I,Rabi II,Jumada I,Jumada II,Rajab,Shaban,Ramadan,Shawwal,Dhu al-Qada,Dhu al-Hijja"
+  solar = "Farvardin,Ordibehesht,Khordad,Tir,Mordad,Shahrivar,Mehr,Aban,Azar,Dey,Bahman,Esfand"
+  (if era == "AH" { lunar } else { solar }).split(',').list()
+}
+
+pub fn date_of(day: Int) -> time.Date { time.Date.from_day_number(day) }
+
+fn day_number(year: Int, month: Int, day: Int) -> Int {
+  time.Date { year, month, day }.day_number()
+}
+
+pub fn days_of_year(new_year: Int, lengths: [Int], is_leap: Bool) -> List<HijriDay> {
+  var days = List<HijriDay>()
+  for index, length in lengths {
+    for day in 1..=length {
+      days.push(HijriDay { number: new_year + days.size, month: index + 1, day })
+    }
+  }
+
+  if is_leap {
+    days.push(HijriDay { number: new_year + days.size, month: 12, day: lengths[11] + 1 })
+  }
+
+  days
+}
+
+const padded_years = List.filled_by(9000, index => (index + 1).zero_pad(4))
+
+pub fn years_ending_in(digits: Str) -> List<Int> {
+  var years = List<Int>()
+  for index, padded in padded_years {
+    if padded.ends_with(digits) { years.push(index + 1) }
+  }
+
+  years
+}
+
+fn pick(edit rng: Rng, choices: [Int]) -> Int { choices[rng.below(choices.size)] }
+
+// Spreads the spare days at random over months of 29, and leaves the last room for a leap day.
+fn some_lengths(edit rng: Rng, year_length: Int, longest: Int) -> List<Int> {
+  var lengths = List.filled(12, 29)
+  while lengths.sum() < year_length {
+    index = rng.below(12)
+    if lengths[index] < longest - if index == 11 { 1 } else { 0 } { lengths[index] += 1 }
+  }
+
+  lengths
+}
+
+// The solar table covers some of the twelve years from the Western year `start`.
+fn some_tables(edit rng: Rng, start: Int) -> Tables {
+  is_friday = rng.below(2) == 0
+  cycle_years = pick(edit rng, [1, 8, 30, 30])
+  var leap_years = List<Int>()
+  for year in 1..=cycle_years {
+    if rng.below(3) == 0 { leap_years.push(year) }
+  }
+
+  rng.shuffle(edit leap_years)
+  var lunar_new_years: List<Int> = [day_number(622, 7, if is_friday { 19 } else { 18 })]
+  var position = 1
+  for year in 1..=9000 {
+    lunar_new_years.push(
+      lunar_new_years[year - 1] + if leap_years.has(position) { 355 } else { 354 }
+    )
+    position = if position == cycle_years { 1 } else { position + 1 }
+  }
+
+  var solar_new_years = Map<Int, Int>(), today = day_number(start, 3, 5 + rng.below(15))
+  tenths_listed = pick(edit rng, [0, 5, 8, 8, 10])
+  for year in start - 621..min(start - 609, 9001) {
+    if rng.below(10) < tenths_listed { solar_new_years[year] = today }
+    today += pick(edit rng, [365, 365, 366])
+  }
+
+  Tables {
+    epoch: if is_friday { "friday" } else { "thursday" },
+    cycle_years,
+    leap_years,
+    lunar_lengths: some_lengths(edit rng, 354, 30),
+    margin: pick(edit rng, [0, 0, 1, 2, 2, 3, 4, 7, 28]),
+    lunar_new_years,
+    solar_lengths: some_lengths(edit rng, 365, 32),
+    solar_new_years,
+  }
+}
+
+// The lunar year, month and day of a Western day, if the calendar reaches it.
+fn lunar_date(tables: Tables, number: Int) -> (Int, Int, Int)? {
+  year = try tables.lunar_new_years.find_where(new_year => new_year > number)
+  if year == 0 { return none }
+  new_year = tables.lunar_new_years[year - 1]
+  found = days_of_year(new_year, tables.lunar_lengths, true)[number - new_year]
+  (year, found.month, found.day)
+}
+
+// Most rows name a date at an edge: of a month, a year, the solar table or the working years.
+fn some_row(edit rng: Rng, tables: Tables, start: Int, painter: Str, this_year: Int) -> Row {
+  from = max(622, start - 2 + rng.below(12))
+  to = from + pick(edit rng, [0, 1, 2, 6])
+  var year = (from - 623 + rng.below(to - from + 4)).clamp(1, 9000)
+  var month = pick(edit rng, [0, 1, 12, 12, 1 + rng.below(12)])
+  var day = pick(edit rng, [0, 0, 1, 29, 30, 30, 31, 32, 1 + rng.below(28)])
+
+  edge = pick(edit rng, [day_number(from, 1, 1), day_number(to, 12, 31)])
+  target = edge + rng.below(2 * tables.margin + 5) - tables.margin - 2
+  if rng.below(2) == 0 and lunar_date(tables, target) is some(near) {
+    year = near.0
+    if rng.below(3) > 0 {
+      (month, day) = (near.1, pick(edit rng, [0, near.2, near.2, near.2]))
+    }
+  }
+
+  // With no painter, fewer digits would leave too many years to count off.
+  is_unknown = rng.below(10) == 0
+  digit_count = if is_unknown { 2 + rng.below(3) } else { rng.below(5) }
+  has_weekday = rng.below(2) == 0 or (digit_count == 0 and month == 0)
+  calendar = ["", "", "lunar", "solar"][rng.below(4)]
+  Row {
+    painter: if is_unknown { "" } else { painter },
+    from: if is_unknown { 622 } else { from },
+    to: if is_unknown { this_year } else { to },
+    digits: year.zero_pad(4).last_bytes(digit_count),
+    month,
+    day: if month == 0 { 0 } else { day },
+    weekday: if has_weekday { weekday_titles[rng.below(7)] } else { "" },
+    calendar,
+    is_month_named: month != 0 and calendar != "" and rng.below(2) == 0,
+  }
+}
+
+pub fn some_case(seed: u64, this_year: Int) -> Case {
+  var rng = random.new(seed)
+
+  // Both calendars begin in 622. The lunar one ends in about 9353, and the solar one in 9621.
+  start = pick(edit rng, [
+    622,
+    1577,
+    1895,
+    1925,
+    9346,
+    9614,
+    622 + rng.below(2000),
+    622 + rng.below(2000),
+  ])
+  tables = some_tables(edit rng, start)
+  var rows = List<Row>()
+  for index in 0..20 {
+    rows.push(some_row(edit rng, tables, start, "P{index}", this_year))
+  }
+
+  Case { tables, rows }
+}
+
+pub fn calendars_json(tables: Tables) -> Text {
+  new_years = tables.solar_new_years.map((year, day) => "\"{year}\": \"{date_of(day)}\"")
+  """
+    \{
+      "lunar": \{
+        "epoch": "{tables.epoch}",
+        "cycle_years": {tables.cycle_years},
+        "leap_years": {tables.leap_years},
+        "month_lengths": {tables.lunar_lengths},
+        "margin_days": {tables.margin}
+      },
+      "solar": \{ "month_lengths": {tables.solar_lengths}, "new_years": \{{new_years.join(", ")}} }
+    }
+    """
+}
+
+pub fn painters_csv(rows: [Row]) -> Text {
+  var text = "painter,from,to\n"
+  for row in rows {
+    if row.painter != "" { text.add("{row.painter},{row.from},{row.to}\n") }
+  }
+
+  text
+}
+
+pub fn inscriptions_csv(rows: [Row]) -> Text {
+  var text = "id,painter,year,month,day,weekday,calendar\n"
+  for index, row in rows {
+    var month = if row.month == 0 { "" } else { "{row.month}" }, calendar = row.calendar
+    if row.is_month_named {
+      month = month_titles(if calendar == "lunar" { "AH" } else { "SH" })[row.month - 1]
+      calendar = ""
+    }
+
+    day = if row.day == 0 { "" } else { "{row.day}" }
+    text.add("M{index},{row.painter},{row.digits},{month},{day},{row.weekday},{calendar}\n")
+  }
+
+  text
+}
