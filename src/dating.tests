@@ -34,6 +34,13 @@ test "a weekday settles a day, and trims a month" {
     == ["Ramadan 1045 AH / a Friday from 8 February to 7 March 1636"]
 }
 
+test "a day that already has the weekday isn't said to have moved, however wide the margin" {
+  tuesday =
+    dated(Inscription { ..ending(45), part: :day(9, 12), weekday: :tuesday }, 1600, 1650, margin: 7)
+  expect dates(tuesday) == ["12 Ramadan 1045 AH / a Tuesday from 12 to 26 February 1636"]
+  expect tuesday.kept[0].remarks.is_empty()
+}
+
 test "a wrong weekday and a missing day are explained" {
   friday = Inscription { ..ending(45), part: :day(9, 12), weekday: :friday }
   expect dated(friday, 1600, 1650).status() == :no_fit

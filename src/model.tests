@@ -121,7 +121,7 @@ fn western(row: Row, reckoned: [Int], meant: [Int], margin: Int) -> Text {
 
 fn remarks(row: Row, reckoned: [Int], quoted: [Int]) -> List<Text> {
   var all = List<Text>()
-  if reckoned.size == 1 and quoted != reckoned {
+  if reckoned.size == 1 and not quoted.has(reckoned[0]) {
     day = "{weekday_of(reckoned[0])} {in_words(reckoned)}"
     all.push("reckoned as {day}, and moved within the margin to match the weekday")
   }

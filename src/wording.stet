@@ -33,7 +33,9 @@ pub fn western_date(fit: Fit, inscription: Inscription, margin: Margin) -> Text 
 pub fn remarks(fit: Fit, inscription: Inscription, working: Span) -> List<Text> {
   var notes = List<Text>()
   quoted = if inscription.weekday is none { fit.reckoned } else { fit.possible }
-  if fit.reckoned.is_one_day() and quoted != fit.reckoned {
+  if fit.reckoned.is_one_day()
+      and inscription.weekday is some(named)
+      and named != weekday_of(fit.reckoned.first) {
     reckoned = "{weekday_of(fit.reckoned.first).title} {fit.reckoned.in_words()}"
     notes.push("reckoned as {reckoned}, and moved within the margin to match the weekday")
   }
