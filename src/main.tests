@@ -83,6 +83,22 @@ test "mistakes are all reported, and nothing is dated" with scenarios {
   })
 }
 
+test "a mistake in any file stops the catalog too, before its header" with scenarios {
+  (file, text, complaint) = each(
+    ("p.csv", "painter,from,to\nA,1635,1587\n", "p.csv:2: the working years end before they begin"),
+    ("in.csv", "{header}A,,1045,,,,\nB,,1045,,12,,\n", "in.csv:3: a day needs a month"),
+    ("in.csv", "Year,{header}1010,A,,1045,,,,\n", "in.csv:1: two columns have the same name"),
+    ("in.csv", header.replace("weekday", "wekday"), "in.csv:1: there's no column named weekday"),
+    ("c.json", "\{}", `c.json: "lunar": is needed`),
+  )
+
+  with_rows("A,,1045,,,,\n", () => {
+    write_file(file, text)
+    expect run_command("--catalog {usual}")
+      == CommandResult { exit_code: 1, stderr: "tarikh: {complaint}\n" }
+  })
+}
+
 test "no inscriptions, a missing file and a missing option" with scenarios {
   with_rows("", () => {
     expect run_command(usual) == CommandResult {}

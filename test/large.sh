@@ -28,3 +28,11 @@ code=0
 [ $code = 1 ]
 [ ! -s report ]
 grep -q "many.csv:1: there's no column named from" errors
+
+# A catalog that couldn't be written isn't passed off as complete.
+if [ -w /dev/full ]; then
+  code=0
+  "$PROGRAM" --catalog --calendars calendars.json --painters painters.csv many.csv > /dev/full 2> errors || code=$?
+  [ $code = 3 ]
+  grep -q '^tarikh: the output is incomplete' errors
+fi
