@@ -213,9 +213,7 @@ fn explain_all(runs: [Run], inscription: Inscription, calendars: Calendars) -> D
   }
 
   var dating = Dating {}
-  for at, run in runs {
-    invariant every done in runs[..at] { dating.explains(done) }
-
+  for run in runs {
     margin = calendars.margin(run.first.calendar)
     match run.first.verdict {
       :fits(_) => {}

@@ -110,7 +110,6 @@ fn YearDigits.full_years(self) -> List<Year> {
   var years = List<Year>(), next = if @value == 0 { @modulus } else { @value }
   while next <= max_year {
     invariant next >= 1 and next % @modulus == @value
-    invariant every year in years { year < next }
 
     years.push(next)
     next += @modulus

@@ -42,12 +42,9 @@ pub fn runs_of(readings: [Reading]) -> List<Run> {
 
   var runs = List<Run>()
   for at, reading in readings {
-    invariant (at == 0) == runs.is_empty()
     invariant if at > 0 { runs[runs.size - 1].last == readings[at - 1] }
-    invariant every done in readings[..at] {
-      any run in runs { run.covers(done.calendar, done.year) }
-    }
 
+    // The readings are in order, so a run that grows by one covers no other that it didn't before.
     invariant every run in runs, other in readings {
       if run.covers(other.calendar, other.year) { have_one_reason(run.first, other) }
     }

@@ -79,6 +79,7 @@ fn check_gaps(new_years: Map<Int, Day>) {
 
   var previous: (Year, Day)? = none
   for year in 1..months.max_year + 1 {
+    // Each year is only compared with the last one listed, and the steps add up for any two.
     invariant are_years_apart(new_years, year)
     invariant if previous is some((listed, day)) { listed < year and new_years.get(listed) == day }
     invariant every listed, _ in new_years {
