@@ -4,6 +4,7 @@
 - **Should Western dates before 15 October 1582 be Julian?** They are Gregorian throughout, so that ranges sort and compare. A catalog that uses Julian dates would show the 1500s ten days earlier. Weekdays are the same either way.
 - **Which digits does a shortened year leave out?** It's taken to leave out the leading ones, so 45 may be 1045 or 1145. A scribe who dropped a zero from the middle, writing 145 for 1045, isn't covered: enter that as a second row.
 - **Does the margin count for more than weekdays?** The spec names only weekdays. It also counts against the working years, and lets a 29-day lunar month have a 30th, since dropping the true date is worse than keeping a doubtful one.
+- **May a gap in the solar table be filled when its neighbors leave only one choice?** If 1309 and 1311 begin 730 days apart, 1310 can only begin halfway. It's still left unchecked, since the spec says that dates outside the table are never guessed.
 
 ## Rules that must always hold
 1. A reading that could be the painting's true date is never dropped, and its range holds that date.
@@ -23,8 +24,9 @@
 - Names of months and weekdays ignore case, accents, spaces and punctuation. A painter's name ignores case.
 - A painter may be listed only once. An id may repeat, since a painting may have two inscriptions.
 - Lunar months have 29 or 30 days and add up to 354. Solar months have 29 to 32 and add up to 365. The last month has to stay within those lengths when it gets the leap day.
-- The solar year Y has to begin in March of Y + 621, and after the last listed year by 365 or 366 days for each year since.
+- The solar year Y has to begin in March of Y + 621, and 365 to 366 days a year after any earlier year that's listed, even across a gap.
 - A solar day that no year has, such as 31 Esfand, is dropped whether or not its year is in the table.
+- Any other solar reading that the table doesn't settle is unchecked if the working years include Y + 621 or Y + 622, whatever its month or weekday.
 - Neighboring readings that are all too early, all too late or all missing from the solar table share one line.
 - The readings that fit are listed from the earliest, whatever their calendar.
 - In the catalog, a cell that a spreadsheet would run as a formula gets a leading apostrophe.

@@ -19,8 +19,8 @@ Add `--catalog` for one CSV row per inscription. Its `earliest` and `latest` enc
 |-|-|
 | dated | One reading fits. |
 | ambiguous | Several fit. |
-| provisional | At least one fits, but a solar reading that might also fit is beyond the table. |
-| unchecked | None fits so far, and a solar reading that might is beyond the table. |
+| provisional | At least one fits, but a solar reading that's beyond the table couldn't be ruled out. |
+| unchecked | None fits so far, and a solar reading that's beyond the table couldn't be ruled out. |
 | no fit | Every reading was dropped. |
 
 The exit code is 0 whatever the statuses, 1 for mistakes in a file, 2 for a wrong command line or an unreadable file, and 3 if output was lost. After a mistake, nothing is dated.
@@ -42,19 +42,29 @@ The files in example/ are samples, so check their tables before you rely on them
 
 **Painters** (CSV) has `painter`, `from` and `to`. These are Western years, and both are included.
 
-**Calendars** (JSON) has two parts. In each, `month_lengths` gives the twelve months of a common year, and a leap day goes at the end of the last.
+**Calendars** (JSON) has two parts. In each, `month_lengths` gives the twelve months of a common year, and a leap day goes at the end of the last, so with leap years a lunar list has to end in 29.
 - `lunar` has `leap_years`, which are positions in a cycle of `cycle_years` (30 by default), and `margin_days`, from 0 to 28, for moon sighting. `epoch` is `"friday"` (16 July 622, Julian) unless you give `"thursday"`.
 - `solar` has `new_years`, the first day of each year. It may have gaps. To know where a year ends, the next year has to be listed too.
 
 ## What's proved, and what's only tested
+The proofs begin once the files have been read, and end before the answers are put into words.
+
 Proved, for all inputs:
-- Every year up to 9000 that ends in the inscribed digits is judged, in each calendar that may be meant.
-- Given the days that a calendar reckons for a reading, it's kept exactly when some day within the margin has the inscribed weekday and lies in the working years. Its range of possible days holds every such day. A weekday is only called wrong if no day within the margin has it, and solar dates get no margin.
-- A year alone is reckoned in full, and the working years never cut it. Lunar years follow one another from the epoch with no gap or overlap, and a solar year runs from its new year day to the eve of the next.
-- A solar year that isn't in the table gets no dates, and adding to the table never changes the dates reckoned from it. A reading that the table doesn't settle is only dropped if no table that the program accepts could put it in the working years.
+- **Lunar dates.** Each year, month and day gets the days that the epoch, the leap pattern and the month lengths give it. Years follow one another with no gap or overlap, and every month has 29 or 30 days. With a margin, any month may have a 30th.
+- **Solar dates.** Each is counted from its year's new year day, and is right for any length that the table allows that year. A year that isn't in the table gets no dates, and adding to the table never changes an answer. The table is asked for a year only if the date is counted from it, or is the end of the year before.
+- **What's kept.** Every year up to 9000 that ends in the inscribed digits is judged, in each calendar that may be meant. It's kept exactly when it has dates, and some day within the margin has the inscribed weekday and lies in the working years. Solar dates get no margin. A kept range runs from the first day that could be meant to the last, and the working years never cut it, so a year alone stays whole. The readings are listed from the earliest, and none twice.
+- **What isn't.** Every other such year lies in a dropped or an unchecked line, whose reason holds for each year that it covers. A calendar that the inscription rules out gets a line of its own.
+- **The reasons.** A weekday is only called wrong if no day within the margin has it, and a day is only said not to exist if its month is too short. A reading is only too early or too late if every day that it could mean is, and then so is every year before or after it. One that the solar table doesn't settle is only dropped if no table that the program accepts could put it in the working years.
+- **The summary.** The status follows from the number of readings kept and unchecked, as in the table above. The catalog's `earliest` and `latest` are the first and last days of all the kept ranges, or blank if there are none.
 - No index or arithmetic can crash the program. It stops on purpose in five places, for a bug of its own or a clock set before 622.
 
+Checked on every run, as the calendars are read:
+- The leap pattern, the month lengths, the margin and the solar table keep the rules in NOTES.md. A mistake that keeps them too, such as a new year day that's off by one, can't be noticed.
+
 Only tested:
-- Which lunar years are leap years, and where months and days fall in a year. These are compared with known dates, and with a model that counts off days.
-- Reading the files, recognizing names and refusing mistakes.
-- Turning verdicts into the report and the catalog, including their ranges, reasons and statuses.
+- The two lunar epochs, the Western year in which a solar year begins, and the weekday from which the others are counted. These are compared with known dates.
+- Reading the files, recognizing names, refusing mistakes in the CSV files, and the years allowed for an unknown painter.
+- The words and dates in each line, the remarks, and the printing of the report and the catalog.
+- That a reading with no date is dropped when its whole year is outside the working years. The proofs would also allow a solar one to be left unchecked.
+
+The main test runs the program on made-up files, and compares all of the report and the catalog with a model that counts off days (src/model.tests). It varies the epoch, the leap pattern, the month lengths, the margin, the gaps in the solar table and every column of an inscription. The model follows the same reading of the spec, so it can't settle the open questions in NOTES.md.
