@@ -23,5 +23,9 @@ test "a name that's unclear isn't taken for another" {
   expect weekday_named(each("Fr", "5", "Friday?", "")) is none
 }
 
+test "the last letter of Rabi isn't taken for part of its numeral" {
+  expect month_named(each("Rab. II", "Rabii I", "Rabii")) is none
+}
+
 expect month_title(:lunar, 4) == "Rabi II"
 expect month_title(:solar, 12) == "Esfand"
