@@ -27,5 +27,45 @@ test "the last letter of Rabi isn't taken for part of its numeral" {
   expect month_named(each("Rab. II", "Rabii I", "Rabii")) is none
 }
 
+fn all_spellings() -> List<Str> {
+  [lunar_months[..], solar_months[..], weekdays[..]].flat_map(
+    names => names.flat_map(spellings => spellings.split(',').list())
+  )
+}
+
+fn is_taken_for_another(typed: Str, meant: Str) -> Bool {
+  (month_named(typed) is not none and month_named(typed) != month_named(meant))
+    or (weekday_named(typed) is not none and weekday_named(typed) != weekday_named(meant))
+}
+
+// Ways to misspell a word by one letter, or to cut it short.
+fn slips_in(word: Str) -> List<Text> {
+  var slips = List<Text>()
+  for (at, c) in unicode.char_indices(word) {
+    (before, rest, after) = (word[..at], word[at..], word[at + c.utf8_size()..])
+    slips.append([before + after, "{before}{c}{rest}", "{before}{c}."])
+    for other in "aeiouy".chars {
+      slips.append(["{before}{other}{after}", "{before}{c}{other}{after}"])
+    }
+  }
+
+  slips
+}
+
+test "a misspelled or abbreviated name is never taken for another" {
+  var misread = List<Text>()
+  for name in all_spellings() {
+    for word in name.words() {
+      if word is "I" | "II" | "1" | "2" { continue }  // Another numeral is another month.
+      for slip in slips_in(word) {
+        typed = name.replace(word, slip)
+        if is_taken_for_another(typed, name) { misread.push_unique(typed) }
+      }
+    }
+  }
+
+  expect misread == []
+}
+
 expect month_title(:lunar, 4) == "Rabi II"
 expect month_title(:solar, 12) == "Esfand"
