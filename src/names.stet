@@ -79,21 +79,34 @@ fn positions_by_key(names: [Str]) -> Map<Text, Int> {
   positions
 }
 
-// Drops case, accents, spaces and marks such as ʿ, and unites the Arabic and Persian forms of a
-// letter.
+// Runs a name's words together, since writers disagree on where they end. A Roman numeral stays
+// apart, or "Rab II" and "Rabi I" would be one name.
 fn spelling_key(name: Str) -> Text {
   var key = ""
-  for c in unicode.lower(unicode.nfkd(name)).chars {
-    match c {
-      'ي' | 'ى' => key.push_char('ی')
-      'ك' => key.push_char('ک')
-      'ة' => key.push_char('ه')
-      'ʿ' | 'ʾ' | 'ʻ' | 'ʼ' | 'ـ' => {}
-      // A doubt, as in "Rajab?", isn't dropped, or it would be cataloged as a certainty.
-      '?' | '؟' => key.push_char(c)
-      else => if unicode.is_letter(c) or unicode.is_digit(c) { key.push_char(c) }
-    }
+  for word in unicode.split_where(plain_letters(name), c => c is ' ' | '-') {
+    if word is "i" | "ii" { key.push(' ') }
+    key.add(word)
   }
 
   key
+}
+
+// Drops case, accents and marks such as ʿ, and unites the Arabic and Persian forms of a letter.
+fn plain_letters(name: Str) -> Text {
+  var plain = ""
+  for c in unicode.lower(unicode.nfkd(name)).chars {
+    match c {
+      'ي' | 'ى' => plain.push_char('ی')
+      'ك' => plain.push_char('ک')
+      'ة' => plain.push_char('ه')
+      'ʿ' | 'ʾ' | 'ʻ' | 'ʼ' | 'ـ' => {}
+      '-' | '‐' | '–' => plain.push('-')
+      // A doubt, as in "Rajab?", isn't dropped, or it would be cataloged as a certainty.
+      '?' | '؟' => plain.push_char(c)
+      _ if c.is_space() => plain.push(' ')
+      else => if unicode.is_letter(c) or unicode.is_digit(c) { plain.push_char(c) }
+    }
+  }
+
+  plain
 }

@@ -25,6 +25,7 @@ test "a name that's unclear isn't taken for another" {
 
 test "the last letter of Rabi isn't taken for part of its numeral" {
   expect month_named(each("Rab. II", "Rabii I", "Rabii")) is none
+  expect month_named(each("Rabi-II", "Rabi\u{a0}II", "Rabīʿ Ⅱ", "Rabi II.", "Rabi2")) == (:lunar, 4)
 }
 
 fn all_spellings() -> List<Str> {
