@@ -28,6 +28,11 @@ test "the last letter of Rabi isn't taken for part of its numeral" {
   expect month_named(each("Rabi-II", "Rabi\u{a0}II", "Rabīʿ Ⅱ", "Rabi II.", "Rabi2")) == (:lunar, 4)
 }
 
+test "a name that's partly lost or in doubt isn't read as a certain one" {
+  expect weekday_named(each("[...]shanbeh", "…شنبه", "ـشنبه", "-shanbeh")) is none
+  expect month_named(each("Rabi I[...]", "Jumada […]I", "[Rajab]", "~Rajab", "رجب⸮")) is none
+}
+
 fn all_spellings() -> List<Str> {
   [lunar_months[..], solar_months[..], weekdays[..]].flat_map(
     names => names.flat_map(spellings => spellings.split(',').list())
