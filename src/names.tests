@@ -73,5 +73,34 @@ test "a misspelled or abbreviated name is never taken for another" {
   expect misread == []
 }
 
+test "a name with a marked gap is never taken for another, whatever was lost" {
+  gap = each("[...]", "[ ]", "(…)", "...", "…", "--", "—", "*", "_", "?", "\u{fffd}")
+  var misread = List<Text>()
+  for name in all_spellings() {
+    for (first, _) in unicode.char_indices(name) {
+      for (at, last) in unicode.char_indices(name[first..]) {
+        typed = "{name[..first]}{gap}{name[first + at + last.utf8_size()..]}"
+        if is_taken_for_another(typed, name) { misread.push_unique(typed) }
+      }
+    }
+  }
+
+  expect misread == []
+}
+
+// Catalogers have their own signs for a gap or a doubt, so this tries all that Unicode has.
+test "the only signs that may stand beside a name are apostrophes and a final period" {
+  for code in 0..=0x10_ffff {
+    c = Char.of(u32(code)) else continue
+    if not unicode.is_punctuation_or_symbol(c) and c != 'ـ' { continue }
+
+    // Some signs, such as ´, are just an accent on a space.
+    sign = unicode.nfkd("{c}")
+    if sign.starts_with(" ") or sign is "'" | "`" | "‘" | "’" { continue }
+    expect weekday_named("{sign}shanbeh") is none
+    if sign != "." { expect month_named("Safar{sign}") is none }
+  }
+}
+
 expect month_title(:lunar, 4) == "Rabi II"
 expect month_title(:solar, 12) == "Esfand"
