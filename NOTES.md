@@ -20,8 +20,10 @@
 - A weekday without a day of the month trims a range. It can only drop a reading at the edge of the working years.
 - A reading that overlaps the working years by one day is kept whole, and the report remarks on it.
 - An inscription with no year is tried in every year. One with no year, month or weekday is a mistake.
-- A month's name that contradicts the `calendar` column is a mistake, and so is a name with a question mark.
-- Names of months and weekdays ignore case, accents, spaces and punctuation, but a Roman numeral has to follow a space or a hyphen. A painter's name ignores case.
+- A month's name that contradicts the `calendar` column is a mistake.
+- Names of months and weekdays ignore case, accents, spaces, apostrophes, a hyphen between two words and a final period. Any other sign is a mistake, since it may mark a gap or a doubt, as in `[...]shanbeh`, `[Rajab]` or `Rajab?`.
+- A Roman numeral in a month's name has to follow a space or a hyphen.
+- A painter's name ignores case.
 - A painter may be listed only once. An id may repeat, since a painting may have two inscriptions.
 - Lunar months have 29 or 30 days and add up to 354. Solar months have 29 to 32 and add up to 365. The last month has to stay within those lengths when it gets the leap day.
 - The solar year Y has to begin in March of Y + 621, and 365 to 366 days a year after any earlier year that's listed, even across a gap.

@@ -83,28 +83,31 @@ fn positions_by_key(names: [Str]) -> Map<Text, Int> {
 // apart, or "Rab II" and "Rabi I" would be one name.
 fn spelling_key(name: Str) -> Text {
   var key = ""
-  for word in unicode.split_where(plain_letters(name), c => c is ' ' | '-') {
-    if word is "i" | "ii" { key.push(' ') }
-    key.add(word)
+  for word in unicode.words(plain_spelling(name).trim_suffix(".")) {
+    for part in word.split('-') {
+      if part.is_empty() { key.push('-') }  // A loose hyphen marks a gap, as in "-shanbeh".
+      if part is "i" | "ii" { key.push(' ') }
+      key.add(part)
+    }
   }
 
   key
 }
 
-// Drops case, accents and marks such as ʿ, and unites the Arabic and Persian forms of a letter.
-fn plain_letters(name: Str) -> Text {
+// Drops case, accents and apostrophes, and unites the Arabic and Persian forms of a letter. Any
+// other sign stays, and so matches no name, since it may mark a gap or a doubt, as in "[Rajab]".
+fn plain_spelling(name: Str) -> Text {
   var plain = ""
   for c in unicode.lower(unicode.nfkd(name)).chars {
     match c {
       'ي' | 'ى' => plain.push_char('ی')
       'ك' => plain.push_char('ک')
       'ة' => plain.push_char('ه')
-      'ʿ' | 'ʾ' | 'ʻ' | 'ʼ' | 'ـ' => {}
-      '-' | '‐' | '–' => plain.push('-')
-      // A doubt, as in "Rajab?", isn't dropped, or it would be cataloged as a certainty.
-      '?' | '؟' => plain.push_char(c)
-      _ if c.is_space() => plain.push(' ')
-      else => if unicode.is_letter(c) or unicode.is_digit(c) { plain.push_char(c) }
+      '\'' | '`' | '‘' | '’' | 'ʿ' | 'ʾ' | 'ʻ' | 'ʼ' => {}
+      '‐' | '–' => plain.push('-')
+      // This stretches the join between two letters, so at any length it counts as one hyphen.
+      'ـ' => if not plain.ends_with("-") { plain.push('-') }
+      else => if unicode.category(c) is not :nonspacing_mark | :format { plain.push_char(c) }
     }
   }
 

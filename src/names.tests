@@ -10,12 +10,18 @@ test "every listed spelling leads to its own month or weekday" {
   }
 }
 
-test "case, accents, punctuation and the keyboard's letters don't matter" {
+test "case, accents, hyphens and the keyboard's letters don't matter" {
   expect month_named(each("RAMAḌĀN", "رَمَضان")) == (:lunar, 9)
   expect month_named(each("Rabīʿ al-awwal", "rabi' i", "ربيع الأول")) == (:lunar, 3)
   expect month_named("ذو الحجة") == (:lunar, 12)
   expect weekday_named(each("سه\u{200c}شنبه", "se-shanbeh")) == :tuesday
   expect weekday_named("يكشنبه") == :sunday
+}
+
+test "the signs that belong to a spelling aren't taken for a gap" {
+  expect month_named(each("Dhū’l-Ḥijja", "Dhu-'l-Hijja", "Dhu ‘l–Hijja")) == (:lunar, 12)
+  expect month_named(each("Sha`ban", "Sha´bān", "شعبـــان", "\u{200f}شعبان")) == (:lunar, 8)
+  expect weekday_named("Fri.") == :friday
 }
 
 test "a name that's unclear isn't taken for another" {
