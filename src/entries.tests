@@ -36,6 +36,11 @@ test "a month's name settles the calendar, and its number doesn't" {
   expect entry("M1,,45,7,,,solar").inscription.calendar == :solar
 }
 
+test "the digit in a month's name may be Persian or Arabic, like any other" {
+  expect entry("M1,,45,Rabi {each("2", "۲", "٢")},,,").inscription.part == :month(4)
+  expect entry("M1,,45,Jumada {each("1", "۱", "١")},,,").inscription.part == :month(5)
+}
+
 test "what can't be read is refused" {
   expect complaint(",,45,,,,") == "the id is blank"
   expect complaint("M1,Rezza,45,,,,") == `"Rezza" isn't among the painters`
