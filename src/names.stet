@@ -94,8 +94,8 @@ fn spelling_key(name: Str) -> Text {
   key
 }
 
-// Drops case, accents and apostrophes, and unites the Arabic and Persian forms of a letter. Any
-// other sign stays, and so matches no name, since it may mark a gap or a doubt, as in "[Rajab]".
+// Drops case, accents and apostrophes, and unites the forms of a letter or a digit. Any other sign
+// stays, and so matches no name, since it may mark a gap or a doubt, as in "[Rajab]".
 fn plain_spelling(name: Str) -> Text {
   var plain = ""
   for c in unicode.lower(unicode.nfkd(name)).chars {
@@ -107,6 +107,7 @@ fn plain_spelling(name: Str) -> Text {
       '‐' | '–' => plain.push('-')
       // This stretches the join between two letters, so at any length it counts as one hyphen.
       'ـ' => if not plain.ends_with("-") { plain.push('-') }
+      _ if unicode.digit_value(c) is some(digit) => plain.add_int(digit)
       else => if unicode.category(c) is not :nonspacing_mark | :format { plain.push_char(c) }
     }
   }
