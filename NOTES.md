@@ -1,10 +1,14 @@
 # Notes
 
 ## Open questions
-- **Should Western dates before 15 October 1582 be Julian?** They are Gregorian throughout, so that ranges sort and compare. A catalog that uses Julian dates would show the 1500s ten days earlier. Weekdays are the same either way.
+- **Should a leap pattern that doesn't keep pace with the moon be refused?** Any pattern is used as it's supplied, since the spec sets no limit. So a slip there breaks rule 7 without warning. Leaving out one of the 11 leap years moves Ramadan 1039 AH by 35 days, and giving `[2, 5, 7]` without `"cycle_years": 8` moves it by nine months. Requiring about 11 leap years in every 30 would catch both, and still allow 3 in 8.
+- **Should working years that look like Hijri ones be refused?** They're always Western, from 622 on. A painter entered as 1000 to 1045 gets the year `25` dated to 1033, and not to 1616. Refusing years before, say, 1450 would catch that, but would shut out earlier painters.
+- **May an unknown painter's date lie later this year?** The limit is 31 December, so that a catalog doesn't change from day to day. In January 2027, Rajab of `449` is therefore ambiguous between 1057 and the end of 2027. A limit of today would drop the second.
+- **Should Western dates before 15 October 1582 be Julian?** They are Gregorian throughout, so that ranges sort and compare. A catalog that uses Julian dates would show the 1500s ten days earlier. Weekdays are the same either way. A solar table that's copied in Julian dates is accepted, and puts its dates and weekdays ten days out.
 - **Which digits does a shortened year leave out?** It's taken to leave out the leading ones, so 45 may be 1045 or 1145. A scribe who dropped a zero from the middle, writing 145 for 1045, isn't covered: enter that as a second row.
-- **Does the margin count for more than weekdays?** The spec names only weekdays. It also counts against the working years, and lets a 29-day lunar month have a 30th, since dropping the true date is worse than keeping a doubtful one.
+- **Does the margin count for more than weekdays?** The spec names only weekdays. It also counts against the working years, and lets a 29-day lunar month have a 30th, since dropping the true date is worse than keeping a doubtful one. Such a 30th gets the whole margin and no remark, so it may be kept for a weekday that needs the next month to begin a day beyond the margin.
 - **May a gap in the solar table be filled when its neighbors leave only one choice?** If 1309 and 1311 begin 730 days apart, 1310 can only begin halfway. It's still left unchecked, since the spec says that dates outside the table are never guessed.
+- **May its month rule out a solar reading that the table doesn't settle?** Only its year does. Esfand 1045 SH has to fall in 1667, yet it's unchecked for a painter who stopped in 1666, and so makes a lunar reading provisional. Using the month would make that one dated, but would infer more from outside the table.
 
 ## Rules that must always hold
 1. A reading that could be the painting's true date is never dropped, and its range holds that date.
@@ -25,6 +29,7 @@
 - A Roman numeral in a month's name has to follow a space or a hyphen.
 - A painter's name ignores case.
 - A painter may be listed only once. An id may repeat, since a painting may have two inscriptions.
+- A leap year is listed only once, and lies within the cycle.
 - Lunar months have 29 or 30 days and add up to 354. Solar months have 29 to 32 and add up to 365. The last month has to stay within those lengths when it gets the leap day.
 - The solar year Y has to begin in March of Y + 621, and 365 to 366 days a year after any earlier year that's listed, even across a gap.
 - A solar day that no year has, such as 31 Esfand, is dropped whether or not its year is in the table.
