@@ -13,7 +13,7 @@ The report begins:
       dropped    945 AH (9 June 1538 to 28 May 1539) and earlier: before the working years
       dropped    1145 AH (24 June 1732 to 13 June 1733) and later: after the working years
 
-Add `--catalog` for one CSV row per inscription. Its `earliest` and `latest` enclose every reading that fits, margin included. All Western dates are Gregorian, even before 1582.
+Add `--catalog` for one CSV row per inscription. Its `earliest` and `latest` enclose every reading that fits, margin included, but not those that are unchecked. All Western dates are Gregorian, even before 1582.
 
 | Status | Meaning |
 |-|-|
@@ -28,12 +28,12 @@ The exit code is 0 whatever the statuses, 1 for mistakes in a file, 2 for a wron
 ## The files
 The files in example/ are samples, so check their tables before you rely on them. The CSV files are UTF-8, need all of their columns, and may have others. Their digits may be Western, Persian or Arabic.
 
-**Inscriptions** (CSV). Leave blank what isn't inscribed.
+**Inscriptions** (CSV). Leave blank what isn't inscribed, or can't be read with certainty.
 
 | Column | Holds |
 |-|-|
 | id | Your name for the painting. |
-| painter | A name from the painters' file. If it's blank, any year from 622 to the present will do. |
+| painter | A name from the painters' file. If it's blank, any date from 622 to the end of this year will do. |
 | year | The digits as written. Four are a whole year, up to 9000. Fewer are its last digits, so `045` may be 45 or 1045. |
 | month | 1 to 12, or a name such as `Ramadan`, `Rabi II`, `Mehr` or `رمضان`, which also settles the calendar. |
 | day | The day of the month. It needs a month. |
@@ -51,7 +51,7 @@ The proofs begin once the files have been read, and end before the answers are p
 
 Proved, for all inputs:
 - **Lunar dates.** Each year, month and day gets the days that the epoch, the leap pattern and the month lengths give it. Years follow one another with no gap or overlap, and every month has 29 or 30 days. With a margin, any month may have a 30th.
-- **Solar dates.** Each is counted from its year's new year day, and is right for any length that the table allows that year. A year that isn't in the table gets no dates, and adding to the table never changes an answer. The table is asked for a year only if the date is counted from it, or is the end of the year before.
+- **Solar dates.** Each is counted from its year's new year day, and is right for any length that the table allows that year. A year that isn't in the table gets no dates, and adding to the table never changes a date that it gave. The table is asked for a year only if the date is counted from it, or is the end of the year before.
 - **What's kept.** Every year up to 9000 that ends in the inscribed digits is judged, in each calendar that may be meant. It's kept exactly when it has dates, and some day within the margin has the inscribed weekday and lies in the working years. Solar dates get no margin. A kept range runs from the first day that could be meant to the last, and the working years never cut it, so a year alone stays whole. The readings are listed from the earliest, and none twice.
 - **What isn't.** Every other such year lies in a dropped or an unchecked line, whose reason holds for each year that it covers. A calendar that the inscription rules out gets a line of its own.
 - **The reasons.** A weekday is only called wrong if no day within the margin has it, and a day is only said not to exist if its month is too short. A reading is only too early or too late if every day that it could mean is, and then so is every year before or after it. One that the solar table doesn't settle is only dropped if no table that the program accepts could put it in the working years.
@@ -59,7 +59,8 @@ Proved, for all inputs:
 - No index or arithmetic can crash the program. It stops on purpose in five places, for a bug of its own or a clock set before 622.
 
 Checked on every run, as the calendars are read:
-- The leap pattern, the month lengths, the margin and the solar table keep the rules in NOTES.md. A mistake that keeps them too, such as a new year day that's off by one, can't be noticed.
+- The leap pattern, the month lengths, the margin and the solar table keep the rules in NOTES.md.
+- They aren't compared with the real moon or sun, so a mistake that keeps those rules gives wrong dates without warning. A new year day may be off by one, and one missing leap year moves the dates of the 1600s by over a month.
 
 Only tested:
 - The two lunar epochs, the Western year in which a solar year begins, and the weekday from which the others are counted. These are compared with known dates.
