@@ -129,3 +129,67 @@ test "the report and the catalog are those of a model that counts off days" (see
     expect csv.rows(run_command("--catalog {usual}").stdout, ',')[1..] == expected.catalog_rows
   })
 }
+
+const eleven_in_thirty = `"leap_years": [2, 5, 7, 10, 13, 16, 18, 21, 24, 26, 29]`
+
+// Writes the calendars and the painters, which are sound unless a test says otherwise.
+fn write_tables(
+  pattern: Str = eleven_in_thirty,
+  new_years: Str = `"1305": "1926-03-22", "1306": "1927-03-22"`,
+  painters: Str = "Reza Abbasi,1587,1635\nWorkshop,1885,1955\n",
+) {
+  write_file("p.csv", "painter,from,to\n{painters}")
+  write_file(
+    "c.json",
+    """
+      \{
+        "lunar": \{
+          {pattern},
+          "month_lengths": [30, 29, 30, 29, 30, 29, 30, 29, 30, 29, 30, 29],
+          "margin_days": 2
+        },
+        "solar": \{
+          "month_lengths": [31, 31, 31, 31, 31, 31, 30, 30, 30, 30, 30, 29],
+          "new_years": \{{new_years}}
+        }
+      }
+      """,
+  )
+}
+
+// Expects just this complaint, and neither a report nor a catalog.
+fn expect_refusal(complaint: Str) {
+  for options in [usual, "--catalog {usual}"] {
+    expect run_command(options) == CommandResult { exit_code: 1, stderr: "tarikh: {complaint}\n" }
+  }
+}
+
+test "a leap pattern that drifts from the moon is refused" with scenarios {
+  with_rows("A,Reza Abbasi,1039,Ramadan,12,,\n", () => {
+    write_tables(pattern: each(eleven_in_thirty.replace(", 29]", "]"), `"leap_years": [2, 5, 7]`))
+    expect_refusal(
+      `c.json: "lunar": the leap pattern doesn't keep pace with the moon: `
+        + "the leap years must be from 36% to 38% of the cycle's years"
+    )
+  })
+}
+
+test "3 leap years in 8 pass, though they're eight days later than 11 in 30 by 1630"
+    with scenarios {
+  (pattern, date) = each(
+    (eleven_in_thirty, "25 April 1630"),
+    (`"cycle_years": 8, "leap_years": [2, 5, 7]`, "3 May 1630"),
+  )
+
+  with_rows("A,Reza Abbasi,1039,Ramadan,12,,\n", () => {
+    write_tables(pattern)
+    expect run_command(usual) == CommandResult {
+      stdout: """
+        A (Reza Abbasi, working 1587 to 1635): dated
+          fits       12 Ramadan 1039 AH / {date} (±2 days)
+          dropped    solar readings: the inscription names a lunar month or year
+
+        """,
+    }
+  })
+}
