@@ -29,6 +29,44 @@ test "mistakes in the lunar calendar" {
   expect complaint("cycle_years", "cycle").ends_with("Did you mean cycle_years?")
 }
 
+// The example's complaint when it has this many leap years, at the start of such a cycle.
+fn pattern_complaint(leap_count: Int, cycle_years: Int) -> Text {
+  complaint(
+    "30,\n    \"leap_years\": [2, 5, 7, 10, 13, 16, 18, 21, 24, 26, 29]",
+    "{cycle_years}, \"leap_years\": {List.filled_by(leap_count, index => index + 1)}",
+  )
+}
+
+const drifts = `"lunar": the leap pattern doesn't keep pace with the moon: `
+  + "the leap years must be from 36% to 38% of the cycle's years"
+
+test pattern_complaint {
+  11, 30     => "accepted"
+  3, 8       => "accepted"
+  9, 25      => "accepted"
+  19, 50     => "accepted"
+  10, 30     => drifts
+  12, 30     => drifts
+  43, 120    => drifts
+  0, 30      => drifts
+  1, 1       => drifts
+  3239, 9000 => drifts
+  3421, 9000 => drifts
+}
+
+type ShortCycle = Int where 1 <= it <= 200
+
+test "a pattern is accepted just when its average year is as long as twelve moons" (
+  cycle_years: ShortCycle,
+) {
+  for leap_count in 0..=cycle_years {
+    cycle_days = 355 * leap_count + 354 * (cycle_years - leap_count)
+    is_in_step = 35_436 * cycle_years <= 100 * cycle_days <= 35_438 * cycle_years
+    expect pattern_complaint(leap_count, cycle_years)
+      == if is_in_step { "accepted" } else { drifts }
+  }
+}
+
 test "mistakes in the solar calendar" {
   expect complaint("[31, 31,", "[31, 32,")
     == `"solar.month_lengths": the months of a common year must add up to 365 days`

@@ -116,6 +116,33 @@ pub proof fn months_follow_the_moon(lunar: Lunar, year: Year, month: Month) {
   claim lunar.place(year, :month(month)) is :on(span) and 29 <= span.last - span.first + 1 <= 30
 }
 
+// Nor do they run much ahead of the moon or behind it. Twelve moons take about 354.367 days, and
+// the years of a cycle, wherever it's begun, last from 354.36 to 354.38 on average.
+pub proof fn years_keep_pace_with_the_moon(lunar: Lunar, year: Year, a_cycle_later: Year) {
+  require a_cycle_later == year + lunar.rules.cycle_years
+
+  spec elapsed = lunar.layout(a_cycle_later).new_year - lunar.layout(year).new_year
+  claim 35_436 * lunar.rules.cycle_years <= 100 * elapsed <= 35_438 * lunar.rules.cycle_years
+
+  cycles_are_alike(lunar.rules, year)
+}
+
+proof fn cycles_are_alike(rules: Rules, year: Year) {
+  claim rules.new_year(year + rules.cycle_years) - rules.new_year(year)
+    == 354 * rules.cycle_years + rules.leap_years.size
+
+  if year == 1 { first_leap_days(rules, rules.cycle_years) } else { cycles_are_alike(rules, year - 1) }
+}
+
+// In the first cycle, each year that's listed adds one day.
+proof fn first_leap_days(rules: Rules, years: Int) {
+  require 0 <= years <= rules.cycle_years
+  claim rules.new_year(years + 1) - rules.new_year(1)
+    == 354 * years + rules.leap_years.count(listed => listed <= years)
+
+  if years > 0 { first_leap_days(rules, years - 1) }
+}
+
 // Whole years follow one another from the epoch, with no day left out or counted twice.
 pub proof fn years_are_whole(lunar: Lunar, year: Year) {
   require year < max_year
