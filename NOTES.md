@@ -1,7 +1,6 @@
 # Notes
 
 ## Open questions
-- **Should a leap pattern that doesn't keep pace with the moon be refused?** Any pattern is used as it's supplied, since the spec sets no limit. So a slip there breaks rule 7 without warning. Leaving out one of the 11 leap years moves Ramadan 1039 AH by 35 days, and giving `[2, 5, 7]` without `"cycle_years": 8` moves it by nine months. Requiring about 11 leap years in every 30 would catch both, and still allow 3 in 8.
 - **Should working years that look like Hijri ones be refused?** They're always Western, from 622 on. A painter entered as 1000 to 1045 gets the year `25` dated to 1033, and not to 1616. Refusing years before, say, 1450 would catch that, but would shut out earlier painters.
 - **May an unknown painter's date lie later this year?** The limit is 31 December, so that a catalog doesn't change from day to day. In January 2027, Rajab of `449` is therefore ambiguous between 1057 and the end of 2027. A limit of today would drop the second.
 - **Should Western dates before 15 October 1582 be Julian?** They are Gregorian throughout, so that ranges sort and compare. A catalog that uses Julian dates would show the 1500s ten days earlier. Weekdays are the same either way. A solar table that's copied in Julian dates is accepted, and puts its dates and weekdays ten days out.

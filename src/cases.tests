@@ -84,16 +84,25 @@ fn some_lengths(edit rng: Rng, year_length: Int, longest: Int) -> List<Int> {
   lengths
 }
 
+// Any cycle, with 36% to 38% of its years as leap years, in any positions.
+fn some_leap_pattern(edit rng: Rng) -> (Int, List<Int>) {
+  loop {
+    cycle_years = pick(edit rng, [8, 25, 30, 30, 50, 1 + rng.below(200), 1 + rng.below(9000)])
+    fewest = (36 * cycle_years).ceil_div(100)
+    most = 38 * cycle_years / 100
+    if fewest > most { continue }
+
+    var years = List.filled_by(cycle_years, index => index + 1)
+    rng.shuffle(edit years)
+    years.truncate(pick(edit rng, [fewest, most, fewest + rng.below(most - fewest + 1)]))
+    return (cycle_years, years)
+  }
+}
+
 // The solar table covers some of the twelve years from the Western year `start`.
 fn some_tables(edit rng: Rng, start: Int) -> Tables {
   is_friday = rng.below(2) == 0
-  cycle_years = pick(edit rng, [1, 8, 30, 30])
-  var leap_years = List<Int>()
-  for year in 1..=cycle_years {
-    if rng.below(3) == 0 { leap_years.push(year) }
-  }
-
-  rng.shuffle(edit leap_years)
+  (cycle_years, leap_years) = some_leap_pattern(edit rng)
   var lunar_new_years: List<Int> = [day_number(622, 7, if is_friday { 19 } else { 18 })]
   var position = 1
   for year in 1..=9000 {

@@ -26,10 +26,11 @@ pub data Rules {
     "a leap year is past the end of the cycle",
     every year in leap_years { leap_years.count(each => each == year) == 1 },
     "a leap year is listed twice",
+    36 * cycle_years <= 100 * leap_years.size <= 38 * cycle_years,
+    "the leap pattern doesn't keep pace with the moon: the leap years must be from 36% to 38% of the cycle's years",
     every length in month_lengths { length <= 30 }, "a lunar month has 29 or 30 days",
     month_lengths.sum() == common_year_days, "the months of a common year must add up to 354 days",
-    month_lengths[11] == 29 or leap_years.is_empty(),
-    "the last month must have 29 days, since a leap day is added to it"
+    month_lengths[11] == 29, "the last month must have 29 days, since a leap day is added to it"
 
 Rules is Json
 
@@ -131,7 +132,11 @@ proof fn cycles_are_alike(rules: Rules, year: Year) {
   claim rules.new_year(year + rules.cycle_years) - rules.new_year(year)
     == 354 * rules.cycle_years + rules.leap_years.size
 
-  if year == 1 { first_leap_days(rules, rules.cycle_years) } else { cycles_are_alike(rules, year - 1) }
+  if year == 1 {
+    first_leap_days(rules, rules.cycle_years)
+  } else {
+    cycles_are_alike(rules, year - 1)
+  }
 }
 
 // In the first cycle, each year that's listed adds one day.

@@ -39,7 +39,8 @@ test "another epoch and a cycle of eight years" {
   expect lunar.layout(10).is_leap and not lunar.layout(16).is_leap
 }
 
-test "the last year fits even if every year is a leap year" {
-  lunar = Lunar(Rules { ..lunar_rules(0), cycle_years: 1, leap_years: [1] })
+test "the last year fits even with as many leap years as are allowed" {
+  last_19_of_50: List<Year> = List.filled_by(19, index => 50 - index)
+  lunar = Lunar(Rules { ..lunar_rules(0), cycle_years: 50, leap_years: last_19_of_50 })
   expect lunar.place(max_year, :whole_year) is :on(year) and year.last - year.first == 354
 }
