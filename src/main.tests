@@ -193,3 +193,30 @@ test "3 leap years in 8 pass, though they're eight days later than 11 in 30 by 1
     }
   })
 }
+
+test "working years that may be Hijri ones are refused" with scenarios {
+  with_rows("A,Reza Abbasi,25,,,,\n", () => {
+    write_tables(painters: "Reza Abbasi,1000,1045\n")
+    expect_refusal(
+      `p.csv:2: "1000" may be a Hijri year: add CE if it's a Western year from 622 to 1449`
+    )
+  })
+}
+
+test "an early painter's years are given with CE" with scenarios {
+  with_rows("A,Junayd,0798,Rajab,,,\nB,Herat workshop,0853,Shawwal,1,,\n", () => {
+    write_tables(painters: "Junayd,1380 CE,۱۴۱۰ ce\nHerat workshop,1449 CE,1450\n")
+    expect run_command(usual) == CommandResult {
+      stdout: """
+        A (Junayd, working 1380 to 1410): dated
+          fits       Rajab 798 AH / 18 April to 17 May 1396 (±2 days)
+          dropped    solar readings: the inscription names a lunar month or year
+
+        B (Herat workshop, working 1449 to 1450): dated
+          fits       1 Shawwal 853 AH / 26 November 1449 (±2 days)
+          dropped    solar readings: the inscription names a lunar month or year
+
+        """,
+    }
+  })
+}
