@@ -28,3 +28,41 @@ test "a missing column or a broken row is a mistake" {
     == ["2: a row has a different number of cells than the header"]
   expect not complaints("").is_empty()
 }
+
+// The working years that these two cells give, unless they're refused.
+fn years_read(from: Str, to: Str) -> WorkingYears? {
+  painters = parse("painter,from,to\nA,{from},{to}\n") catch _ { return none }
+  painters.working_years("A")
+}
+
+// By January 2027, the lunar calendar had reached 1448, and the solar one 1405.
+type PastHijriYear = Int where 1 <= it <= 1448
+
+test "no Hijri year so far is taken for a Western one, at either end" (year: PastHijriYear) {
+  era = each("", " AH", " SH")
+  expect years_read("{year}{era}", "1635") is none
+  expect years_read("622 CE", "{year}{era}") is none
+}
+
+test "every year is read as itself, from 622 with CE and from 1450 without" {
+  (era, least) = each(("", 1450), (" CE", 622), (" ce", 622), (" Ce", 622), (" cE", 622))
+  zero = each('0', '۰', '٠')
+  for year in 0..=10_000 {
+    var written = ""
+    for digit in "{year}".bytes {
+      written.push_char(Char.of(u32(Int(zero) + Int(digit - '0'))) else panic("it's a digit"))
+    }
+
+    expect years_read("{written}{era}", "{written}{era}")
+      == if least <= year <= 9999 { WorkingYears { from: year, to: year } } else { none }
+  }
+}
+
+test "nothing else may come before or after a year" {
+  year = each(1380, 1587)
+  other = each(" AD", " BCE", " AH", " C.E.", " C", "CE", "  CE", " CE CE", " CE?", " or so")
+  expect years_read("{year}{other}", "1635") is none
+  expect years_read("622 CE", "{year}{other}") is none
+  expect years_read("CE {year}", "1635") is none
+  expect years_read("CE", "1635") is none
+}
