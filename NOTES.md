@@ -1,7 +1,6 @@
 # Notes
 
 ## Open questions
-- **Should working years that look like Hijri ones be refused?** They're always Western, from 622 on. A painter entered as 1000 to 1045 gets the year `25` dated to 1033, and not to 1616. Refusing years before, say, 1450 would catch that, but would shut out earlier painters.
 - **May an unknown painter's date lie later this year?** The limit is 31 December, so that a catalog doesn't change from day to day. In January 2027, Rajab of `449` is therefore ambiguous between 1057 and the end of 2027. A limit of today would drop the second.
 - **Should Western dates before 15 October 1582 be Julian?** They are Gregorian throughout, so that ranges sort and compare. A catalog that uses Julian dates would show the 1500s ten days earlier. Weekdays are the same either way. A solar table that's copied in Julian dates is accepted, and puts its dates and weekdays ten days out.
 - **Which digits does a shortened year leave out?** It's taken to leave out the leading ones, so 45 may be 1045 or 1145. A scribe who dropped a zero from the middle, writing 145 for 1045, isn't covered: enter that as a second row.

@@ -40,7 +40,7 @@ The files in example/ are samples, so check their tables before you rely on them
 | weekday | A name such as `Friday`, `Jomeh` or `جمعه`. |
 | calendar | `lunar` or `solar`, if the inscription says which. |
 
-**Painters** (CSV) has `painter`, `from` and `to`. These are Western years, and both are included.
+**Painters** (CSV) has `painter`, `from` and `to`. These are Western years from 622 on, and both are included. A year below 1450 could be a Hijri one, so it has to be followed by a space and `CE`, in any case, as in `1380 CE`. Any year may have `CE`, and none may have another word.
 
 **Calendars** (JSON) has two parts. In each, `month_lengths` gives the twelve months of a common year, and a leap day goes at the end of the last, so the lunar list has to end in 29.
 - `lunar` has `leap_years`, which are positions in a cycle of `cycle_years` (30 by default), and `margin_days`, from 0 to 28, for moon sighting. `epoch` is `"friday"` (16 July 622, Julian) unless you give `"thursday"`. The leap years must be from 36% to 38% of the cycle's years, both included, with no rounding. So 11 in 30 and 3 in 8 pass, and 10 or 12 in 30 don't.
@@ -66,7 +66,7 @@ Checked on every run, as the calendars are read:
 
 Only tested:
 - The two lunar epochs, the Western year in which a solar year begins, and the weekday from which the others are counted. These are compared with known dates.
-- Reading the files, recognizing names, refusing mistakes in the CSV files, and the years allowed for an unknown painter.
+- Reading the files, recognizing names, refusing mistakes in the CSV files (such as an early working year with no `CE`), and the years allowed for an unknown painter.
 - The words and dates in each line, the remarks, and the printing of the report and the catalog.
 - That a reading with no date is dropped when its whole year is outside the working years. The proofs would also allow a solar one to be left unchecked.
 

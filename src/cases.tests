@@ -18,6 +18,7 @@ pub data Row {
   painter: Text,
   from: Int,
   to: Int,
+  working_cells: Text,  // How `from` and `to` are written in the painters' file.
   digits: Text,
   month: Int,
   day: Int,
@@ -140,6 +141,12 @@ fn lunar_date(tables: Tables, number: Int) -> (Int, Int, Int)? {
   (year, found.month, found.day)
 }
 
+// A working year below 1450 needs CE, and any other may have it.
+fn some_spelling(edit rng: Rng, year: Int) -> Text {
+  if year >= 1450 and rng.below(2) == 0 { return "{year}" }
+  "{year} {["CE", "ce", "Ce"][rng.below(3)]}"
+}
+
 // Most rows name a date at an edge: of a month, a year, the solar table or the working years.
 fn some_row(edit rng: Rng, tables: Tables, start: Int, painter: Str, this_year: Int) -> Row {
   from = max(622, start - 2 + rng.below(12))
@@ -166,6 +173,7 @@ fn some_row(edit rng: Rng, tables: Tables, start: Int, painter: Str, this_year: 
     painter: if is_unknown { "" } else { painter },
     from: if is_unknown { 622 } else { from },
     to: if is_unknown { this_year } else { to },
+    working_cells: "{some_spelling(edit rng, from)},{some_spelling(edit rng, to)}",
     digits: year.zero_pad(4).last_bytes(digit_count),
     month,
     day: if month == 0 { 0 } else { day },
@@ -181,6 +189,7 @@ pub fn some_case(seed: u64, this_year: Int) -> Case {
   // Both calendars begin in 622. The lunar one ends in about 9353, and the solar one in 9621.
   start = pick(edit rng, [
     622,
+    1445,
     1577,
     1895,
     1925,
@@ -217,7 +226,7 @@ pub fn calendars_json(tables: Tables) -> Text {
 pub fn painters_csv(rows: [Row]) -> Text {
   var text = "painter,from,to\n"
   for row in rows {
-    if row.painter != "" { text.add("{row.painter},{row.from},{row.to}\n") }
+    if row.painter != "" { text.add("{row.painter},{row.working_cells}\n") }
   }
 
   text

@@ -33,8 +33,21 @@ fn Painters.add(edit self, row: csv.Reader) {
   @by_name_key[key] = WorkingYears { from, to }
 }
 
-// A year before the Hijra would be a slip, such as 35 for 1635.
+// Up to this year, the digits alone can't tell a Western year from a Hijri one.
+const last_doubtful_year = 1449
+
+// A year before the Hijra would be a slip even with CE, such as 35 for 1635.
 fn western_year(text: Str) -> Int {
-  if sheet.number(text) is some(year) and year >= readings.hijra_year { return year }
+  (digits, era) = text.cut(' ')
+  if sheet.number(digits) is some(year) {
+    if era is none and year <= last_doubtful_year {
+      advice = "add CE if it's a Western year from {readings.hijra_year} to {last_doubtful_year}"
+      fail BadRow { message: "\"{text}\" may be a Hijri year: {advice}" }
+    }
+
+    has_other_word = era is some(word) and not word.equals_no_case_ascii("CE")
+    if year >= readings.hijra_year and not has_other_word { return year }
+  }
+
   fail BadRow { message: "\"{text}\" isn't a Western year from {readings.hijra_year} to 9999" }
 }

@@ -12,13 +12,17 @@ test "a sheet is read as a spreadsheet saves it" {
 test "every mistake is reported with its line" {
   expect complaints(
     "painter,from,to\nA,1600,1600\na,1,2\n,1600,1610\nB,1610,1600\nC,1600,35\nD,,1600\n"
+      + "E,621 CE,1600\nF,1380 CE,1410\nG,1380 AH,1600\n"
   )
     == [
       `3: "a" is listed twice`,
       "4: the painter has no name",
       "5: the working years end before they begin",
-      `6: "35" isn't a Western year from 622 to 9999`,
+      `6: "35" may be a Hijri year: add CE if it's a Western year from 622 to 1449`,
       `7: "" isn't a Western year from 622 to 9999`,
+      `8: "621 CE" isn't a Western year from 622 to 9999`,
+      `9: "1410" may be a Hijri year: add CE if it's a Western year from 622 to 1449`,
+      `10: "1380 AH" isn't a Western year from 622 to 9999`,
     ]
 }
 

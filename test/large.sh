@@ -9,7 +9,7 @@ awk 'BEGIN {
   for (year = 1; year <= 9000; year++)
     printf "\"%d\": \"%04d-03-21\"%s\n", year, year + 621, year < 9000 ? "," : "}}}"
 }' > calendars.json
-printf 'painter,from,to\nReza,1587,1635\nEveryone,622,9999\n' > painters.csv
+printf 'painter,from,to\nReza,1587,1635\nEveryone,622 CE,9999\n' > painters.csv
 header=id,painter,year,month,day,weekday,calendar
 
 # Of the two calendars, only the lunar one has a year ending in 45 while Reza worked.
