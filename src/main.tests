@@ -220,3 +220,38 @@ test "an early painter's years are given with CE" with scenarios {
     }
   })
 }
+
+test "a solar year that begins outside 19 to 23 March is refused" with scenarios {
+  new_years = each(
+    `"1305": "1926-03-09", "1306": "1927-03-09"`,
+    `"1305": "1926-03-18"`,
+    `"1305": "1926-03-24"`,
+    `"1304": "1925-03-21", "1305": "1926-03-09"`,
+  )
+
+  with_rows("A,Workshop,1305,Mehr,1,,\n", () => {
+    write_tables(new_years: new_years)
+    expect_refusal("c.json: solar 1305 must begin from 19 to 23 March 1926")
+  })
+}
+
+test "each limit includes its ends: 9 leap years in 25, and 19 and 23 March" with scenarios {
+  with_rows("A,Workshop,1305,Mehr,1,,\nB,Workshop,1330,Farvardin,1,,\n", () => {
+    write_tables(
+      pattern: `"cycle_years": 25, "leap_years": [2, 5, 8, 11, 13, 16, 19, 22, 24]`,
+      new_years: `"1305": "1926-03-19", "1330": "1951-03-23"`,
+    )
+    expect run_command(usual) == CommandResult {
+      stdout: """
+        A (Workshop, working 1885 to 1955): dated
+          fits       1 Mehr 1305 SH / 21 September 1926
+          dropped    lunar readings: the inscription names a solar month or year
+
+        B (Workshop, working 1885 to 1955): dated
+          fits       1 Farvardin 1330 SH / 23 March 1951
+          dropped    lunar readings: the inscription names a solar month or year
+
+        """,
+    }
+  })
+}
