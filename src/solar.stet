@@ -35,9 +35,11 @@ pub type Solar { pub readonly lengths: SolarMonths, pub readonly new_years: Map<
   claim every year, day in @new_years { is_sound(@new_years, year, day) }
   claim are_years_apart(@new_years, months.max_year + 1)
 
+// The year begins at the spring equinox, give or take a day or two, and ends in time for the next.
 spec fn is_sound(new_years: Map<Int, Day>, year: Int, day: Day) -> Bool {
   1 <= year <= months.max_year
-    and first_of_march(year) <= day <= first_of_march(year) + 30
+    and time.Date { year: year + 621, month: 3, day: 19 }.day_number() <= day
+    and day <= time.Date { year: year + 621, month: 3, day: 23 }.day_number()
     and if new_years.get(year + 1) is some(next) { 365 <= next - day <= 366 } else { true }
 }
 

@@ -46,6 +46,18 @@ test "a mistyped new year day is refused" {
   expect solar_table([(1309, "1930-03-21"), (1310, "1931-03-20")]) fails :wrong_length(1309, 364)
 }
 
+test "a new year day is accepted just from 19 to 23 March of its own Western year" (year: Year) {
+  equinox = time.Date { year: year + 621, month: 3, day: 21 }.day_number()
+  for day in equinox - 400..=equinox + 400 {
+    date = time.Date.from_day_number(day)
+    if date.year == year + 621 and date.month == 3 and 19 <= date.day <= 23 {
+      expect solar_table([(year, "{date}")]).place(year, :day(1, 1)) == :on(days.only(day))
+    } else {
+      expect solar_table([(year, "{date}")]) fails _
+    }
+  }
+}
+
 test "a mistyped new year day is refused across a gap too" {
   expect solar_table([(1311, "1932-03-12"), (1309, "1930-03-21")]) fails :wrong_gap(1309, 1311, 722)
   expect solar_table([(1309, "1930-03-21"), (1311, "1932-03-19")]) fails :wrong_gap(1309, 1311, 729)
