@@ -2,7 +2,7 @@
 
 ## Open questions
 - **May an unknown painter's date lie later this year?** The limit is 31 December, so that a catalog doesn't change from day to day. In January 2027, Rajab of `449` is therefore ambiguous between 1057 and the end of 2027. A limit of today would drop the second.
-- **Should Western dates before 15 October 1582 be Julian?** They are Gregorian throughout, so that ranges sort and compare. A catalog that uses Julian dates would show the 1500s ten days earlier. Weekdays are the same either way. A solar table that's copied in Julian dates is accepted, and puts its dates and weekdays ten days out.
+- **Should Western dates before 15 October 1582 be Julian?** They are Gregorian throughout, so that ranges sort and compare. A catalog that uses Julian dates would show the 1500s ten days earlier. Weekdays are the same either way.
 - **Which digits does a shortened year leave out?** It's taken to leave out the leading ones, so 45 may be 1045 or 1145. A scribe who dropped a zero from the middle, writing 145 for 1045, isn't covered: enter that as a second row.
 - **Does the margin count for more than weekdays?** The spec names only weekdays. It also counts against the working years, and lets a 29-day lunar month have a 30th, since dropping the true date is worse than keeping a doubtful one. Such a 30th gets the whole margin and no remark, so it may be kept for a weekday that needs the next month to begin a day beyond the margin.
 - **May a gap in the solar table be filled when its neighbors leave only one choice?** If 1309 and 1311 begin 730 days apart, 1310 can only begin halfway. It's still left unchecked, since the spec says that dates outside the table are never guessed.
@@ -29,9 +29,9 @@
 - A painter may be listed only once. An id may repeat, since a painting may have two inscriptions.
 - A leap year is listed only once, and lies within the cycle.
 - Lunar months have 29 or 30 days and add up to 354. Solar months have 29 to 32 and add up to 365. The last month has to stay within those lengths when it gets the leap day.
-- The solar year Y has to begin in March of Y + 621, and 365 to 366 days a year after any earlier year that's listed, even across a gap.
+- A solar year has to begin 365 to 366 days a year after any earlier year that's listed, even across a gap. A day outside 19 to 23 March is pointed out before that.
 - A solar day that no year has, such as 31 Esfand, is dropped whether or not its year is in the table.
-- Any other solar reading that the table doesn't settle is unchecked if the working years include Y + 621 or Y + 622, whatever its month or weekday.
+- Any other reading of a solar year Y that the table doesn't settle is unchecked if the working years include Y + 621 or Y + 622, whatever its month or weekday.
 - Neighboring readings that are all too early, all too late or all missing from the solar table share one line.
 - The readings that fit are listed from the earliest, whatever their calendar.
 - In the catalog, a cell that a spreadsheet would run as a formula gets a leading apostrophe.

@@ -44,7 +44,7 @@ The files in example/ are samples, so check their tables before you rely on them
 
 **Calendars** (JSON) has two parts. In each, `month_lengths` gives the twelve months of a common year, and a leap day goes at the end of the last, so the lunar list has to end in 29.
 - `lunar` has `leap_years`, which are positions in a cycle of `cycle_years` (30 by default), and `margin_days`, from 0 to 28, for moon sighting. `epoch` is `"friday"` (16 July 622, Julian) unless you give `"thursday"`. The leap years must be from 36% to 38% of the cycle's years, both included, with no rounding. So 11 in 30 and 3 in 8 pass, and 10 or 12 in 30 don't.
-- `solar` has `new_years`, the first day of each year. It may have gaps. To know where a year ends, the next year has to be listed too.
+- `solar` has `new_years`, the first day of each year, in Gregorian dates. The solar year Y must begin from 19 to 23 March of Y + 621, both included. The table may have gaps. To know where a year ends, the next year has to be listed too.
 
 These limits catch slips, and can't show that a table is right. A pattern that passes may still be days out: 3 in 8 is eight days later than 11 in 30 by 1630.
 
@@ -53,7 +53,7 @@ The proofs begin once the files have been read, and end before the answers are p
 
 Proved, for all inputs:
 - **Lunar dates.** Each year, month and day gets the days that the epoch, the leap pattern and the month lengths give it. Years follow one another with no gap or overlap, and every month has 29 or 30 days. Over any whole cycle, the average year has from 354.36 to 354.38 days. With a margin, any month may have a 30th.
-- **Solar dates.** Each is counted from its year's new year day, and is right for any length that the table allows that year. A year that isn't in the table gets no dates, and adding to the table never changes a date that it gave. The table is asked for a year only if the date is counted from it, or is the end of the year before.
+- **Solar dates.** Each is counted from its year's new year day, which is always from 19 to 23 March, and is right for any length that the table allows that year. A year that isn't in the table gets no dates, and adding to the table never changes a date that it gave. The table is asked for a year only if the date is counted from it, or is the end of the year before.
 - **What's kept.** Every year up to 9000 that ends in the inscribed digits is judged, in each calendar that may be meant. It's kept exactly when it has dates, and some day within the margin has the inscribed weekday and lies in the working years. Solar dates get no margin. A kept range runs from the first day that could be meant to the last, and the working years never cut it, so a year alone stays whole. The readings are listed from the earliest, and none twice.
 - **What isn't.** Every other such year lies in a dropped or an unchecked line, whose reason holds for each year that it covers. A calendar that the inscription rules out gets a line of its own.
 - **The reasons.** A weekday is only called wrong if no day within the margin has it, and a day is only said not to exist if its month is too short. A reading is only too early or too late if every day that it could mean is, and then so is every year before or after it. One that the solar table doesn't settle is only dropped if no table that the program accepts could put it in the working years.

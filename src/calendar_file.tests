@@ -70,15 +70,16 @@ test "a pattern is accepted just when its average year is as long as twelve moon
 test "mistakes in the solar calendar" {
   expect complaint("[31, 31,", "[31, 32,")
     == `"solar.month_lengths": the months of a common year must add up to 365 days`
-  expect complaint("1931-03-22", "1932-03-22")
-    == `solar 1309 would last 732 days, and not 365 or 366`
+  expect complaint("1931-03-22", "1932-03-22") == "solar 1310 must begin from 19 to 23 March 1931"
   expect complaint("1931-03-22", "1931-03-32")
     == `"solar.new_years.*, line 12": must be a date, such as 2026-01-02`
-  expect complaint("1925-03-21", "1924-03-21") == "solar 1304 must begin in March 1925"
+  expect complaint("1925-03-21", "1924-03-21") == "solar 1304 must begin from 19 to 23 March 1925"
   expect complaint("1931-03-22", "1931-03-23")
     == "solar 1309 would last 367 days, and not 365 or 366"
   expect complaint(`"1340": "1961-03-21"`, `"1341": "1962-03-12"`)
-    == "solar 1339 and 1341 would begin 721 days apart, and not 730 to 732"
+    == "solar 1341 must begin from 19 to 23 March 1962"
+  expect complaint(`"1340": "1961-03-21"`, `"1341": "1962-03-20"`)
+    == "solar 1339 and 1341 would begin 729 days apart, and not 730 to 732"
   expect complaint(`"1311"`, `"1310"`).contains("line 12")
   expect complaint(`"1311"`, `"01310"`) == `"01310" in new_years isn't a year from 1 to 9000`
 }

@@ -113,11 +113,12 @@ fn some_tables(edit rng: Rng, start: Int) -> Tables {
     position = if position == cycle_years { 1 } else { position + 1 }
   }
 
-  var solar_new_years = Map<Int, Int>(), today = day_number(start, 3, 5 + rng.below(15))
+  var solar_new_years = Map<Int, Int>(), today = day_number(start, 3, 19 + rng.below(5))
   tenths_listed = pick(edit rng, [0, 5, 8, 8, 10])
   for year in start - 621..min(start - 609, 9001) {
     if rng.below(10) < tenths_listed { solar_new_years[year] = today }
-    today += pick(edit rng, [365, 365, 366])
+    next_days = [365, 365, 366].map(length => today + length)
+    today = pick(edit rng, next_days.filter(day => 19 <= date_of(day).day <= 23))
   }
 
   Tables {

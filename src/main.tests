@@ -78,7 +78,7 @@ test "mistakes are all reported, and nothing is dated" with scenarios {
     write_file("c.json", calendars_json.replace("1925-03-21", "1925-04-21"))
     expect run_command(usual) == CommandResult {
       exit_code: 1,
-      stderr: "tarikh: c.json: solar 1304 must begin in March 1925\n",
+      stderr: "tarikh: c.json: solar 1304 must begin from 19 to 23 March 1925\n",
     }
   })
 }

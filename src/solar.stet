@@ -1,27 +1,31 @@
 // The solar Hijri calendar, which is known only as far as the cataloger's table goes.
 import time
 import ./days { Day, Span }
-import ./months {
-  KnownLength, Month, MonthLengths, NewYear, Part, Placement, Year, YearLayout, month_start,
-}
+import ./months { KnownLength, Month, MonthLengths, Part, Placement, Year, YearLayout, month_start }
 
 const common_year_days = 365
 
 // The solar year 1 began in the Western year 622.
 const era_offset = 621
 
+// The days of March on which a year may begin. A table in Julian dates falls before them.
+const first_march_day = 19
+const last_march_day = 23
+
 pub type SolarMonths = MonthLengths
   where it.sum() == common_year_days, "the months of a common year must add up to 365 days",
     it[11] < 32, "the last month can't have 32 days, since a leap day is added to it"
 
 pub type TableMistake =
-  | not_in_march(year: Year)
+  | not_at_equinox(year: Year)
   | wrong_length(year: Year, length: Int)
   | wrong_gap(year: Year, next_listed: Year, length: Int)
 
 pub fn TableMistake.explain(self) -> Text {
   match self {
-    :not_in_march(year) => "solar {year} must begin in March {year + era_offset}"
+    :not_at_equinox(year) => {
+      "solar {year} must begin from {first_march_day} to {last_march_day} March {year + era_offset}"
+    }
     :wrong_length(year, length) => "solar {year} would last {length} days, and not 365 or 366"
     :wrong_gap(year, next_listed, length) => {
       count = next_listed - year
@@ -63,8 +67,13 @@ pub fn Solar.new(lengths: SolarMonths, take new_years: Map<Int, Day>) -> Solar {
     result.lengths == lengths and result.new_years == old new_years
   }
 
+  // This comes first, so that a day that's far out is named, and not the year that it lengthens.
   for year, day in new_years {
-    if not (0 <= day - first_of_march(year) <= 30) { fail TableMistake.not_in_march(year) }
+    allowed = allowed_new_years(year)
+    if not (allowed.first <= day <= allowed.last) { fail TableMistake.not_at_equinox(year) }
+  }
+
+  for year, day in new_years {
     if new_years.get(year + 1) is some(next) and not (365 <= next - day <= 366) {
       fail TableMistake.wrong_length(year, next - day)
     }
@@ -100,14 +109,18 @@ fn check_gaps(new_years: Map<Int, Day>) {
   }
 }
 
-fn first_of_march(year: Year) -> NewYear {
-  time.Date { year: year + era_offset, month: 3, day: 1 }.day_number()
+fn allowed_new_years(year: Year) -> Span {
+  Span {
+    first: time.Date { year: year + era_offset, month: 3, day: first_march_day }.day_number(),
+    last: time.Date { year: year + era_offset, month: 3, day: last_march_day }.day_number(),
+  }
 }
 
 // All the days that any acceptable table could give this year. It can rule a year out, and is never
 // shown as a date.
 pub fn outer_bounds(year: Year) -> Span {
-  Span { first: first_of_march(year), last: first_of_march(year) + 30 + common_year_days }
+  allowed = allowed_new_years(year)
+  Span { first: allowed.first, last: allowed.last + common_year_days }
 }
 
 spec fn days_in(month: Month, lengths: MonthLengths, is_leap: Bool) -> Int {

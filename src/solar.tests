@@ -39,9 +39,8 @@ test "a gap in the table isn't filled in" {
 }
 
 test "a mistyped new year day is refused" {
-  expect solar_table([(1309, each("1931-03-21", "1930-02-28", "1930-04-01"))]) fails :not_in_march(
-    1309
-  )
+  far_out = each("1931-03-21", "1930-02-28", "1930-04-01")
+  expect solar_table([(1309, far_out)]) fails :not_at_equinox(1309)
   expect solar_table([(1309, "1930-03-21"), (1310, "1931-03-23")]) fails :wrong_length(1309, 367)
   expect solar_table([(1309, "1930-03-21"), (1310, "1931-03-20")]) fails :wrong_length(1309, 364)
 }
@@ -53,13 +52,14 @@ test "a new year day is accepted just from 19 to 23 March of its own Western yea
     if date.year == year + 621 and date.month == 3 and 19 <= date.day <= 23 {
       expect solar_table([(year, "{date}")]).place(year, :day(1, 1)) == :on(days.only(day))
     } else {
-      expect solar_table([(year, "{date}")]) fails _
+      expect solar_table([(year, "{date}")]) fails :not_at_equinox(_)
     }
   }
 }
 
 test "a mistyped new year day is refused across a gap too" {
-  expect solar_table([(1311, "1932-03-12"), (1309, "1930-03-21")]) fails :wrong_gap(1309, 1311, 722)
+  expect solar_table([(1311, "1932-03-12"), (1309, "1930-03-21")]) fails :not_at_equinox(1311)
+  expect solar_table([(1311, "1932-03-19"), (1309, "1930-03-23")]) fails :wrong_gap(1309, 1311, 727)
   expect solar_table([(1309, "1930-03-21"), (1311, "1932-03-19")]) fails :wrong_gap(1309, 1311, 729)
   expect solar_table([(1309, "1930-03-21"), (1311, "1932-03-23")]) fails :wrong_gap(1309, 1311, 733)
   expect solar_table([(1309, "1930-03-21"), (1311, each("1932-03-20", "1932-03-22"))]) succeeds
