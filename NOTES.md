@@ -1,12 +1,7 @@
 # Notes
 
 ## Open questions
-- **May an unknown painter's date lie later this year?** The limit is 31 December, so that a catalog doesn't change from day to day. In January 2027, Rajab of `449` is therefore ambiguous between 1057 and the end of 2027. A limit of today would drop the second.
-- **Should Western dates before 15 October 1582 be Julian?** They are Gregorian throughout, so that ranges sort and compare. A catalog that uses Julian dates would show the 1500s ten days earlier. Weekdays are the same either way.
-- **Which digits does a shortened year leave out?** It's taken to leave out the leading ones, so 45 may be 1045 or 1145. A scribe who dropped a zero from the middle, writing 145 for 1045, isn't covered: enter that as a second row.
-- **Does the margin count for more than weekdays?** The spec names only weekdays. It also counts against the working years, and lets a 29-day lunar month have a 30th, since dropping the true date is worse than keeping a doubtful one. Such a 30th gets the whole margin and no remark, so it may be kept for a weekday that needs the next month to begin a day beyond the margin.
-- **May a gap in the solar table be filled when its neighbors leave only one choice?** If 1309 and 1311 begin 730 days apart, 1310 can only begin halfway. It's still left unchecked, since the spec says that dates outside the table are never guessed.
-- **May its month rule out a solar reading that the table doesn't settle?** Only its year does. Esfand 1045 SH has to fall in 1667, yet it's unchecked for a painter who stopped in 1666, and so makes a lunar reading provisional. Using the month would make that one dated, but would infer more from outside the table.
+None.
 
 ## Rules that must always hold
 1. A reading that could be the painting's true date is never dropped, and its range holds that date.
@@ -15,9 +10,14 @@
 4. A lunar weekday is only called wrong if no day within the margin has it. A solar date gets no margin.
 5. A solar date that the table doesn't settle is never given a Western date.
 6. Every year that the inscribed digits could stand for is accounted for: it's kept, or I'm told why not.
-7. A mistake in my files is pointed out, and never turned into a date.
+7. A mistake in my files is pointed out, and never turned into a date. That includes a leap pattern, a working year or a solar new year day outside the limits in README.md.
 
 ## Other rules
+- Western dates are Gregorian throughout, in the solar table too.
+- An unknown painter's limit is 31 December of this year, so that a catalog doesn't change from day to day.
+- A shortened year gives the last digits, so 45 may be 1045 or 1145, but 145 is never 1045.
+- The margin counts at the edges of the working years, as well as for weekdays. It also lets a 29-day lunar month have a 30th, which gets all of the margin and no remark.
+- A gap in the solar table is never filled, even when its neighbors leave only one choice.
 - Without a weekday, a lunar catalog date is the reckoned range with the margin beside it. With one, it's the first and last such weekday within the margin.
 - A weekday without a day of the month trims a range. It can only drop a reading at the edge of the working years.
 - A reading that overlaps the working years by one day is kept whole, and the report remarks on it.
@@ -31,7 +31,7 @@
 - Lunar months have 29 or 30 days and add up to 354. Solar months have 29 to 32 and add up to 365. The last month has to stay within those lengths when it gets the leap day.
 - A solar year has to begin 365 to 366 days a year after any earlier year that's listed, even across a gap. A day outside 19 to 23 March is pointed out before that.
 - A solar day that no year has, such as 31 Esfand, is dropped whether or not its year is in the table.
-- Any other reading of a solar year Y that the table doesn't settle is unchecked if the working years include Y + 621 or Y + 622, whatever its month or weekday.
+- Only its year rules out any other solar reading that the table doesn't settle. One of the year Y is unchecked if the working years include Y + 621 or Y + 622, whatever its month or weekday.
 - Neighboring readings that are all too early, all too late or all missing from the solar table share one line.
 - The readings that fit are listed from the earliest, whatever their calendar.
 - In the catalog, a cell that a spreadsheet would run as a formula gets a leading apostrophe.

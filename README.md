@@ -70,4 +70,4 @@ Only tested:
 - The words and dates in each line, the remarks, and the printing of the report and the catalog.
 - That a reading with no date is dropped when its whole year is outside the working years. The proofs would also allow a solar one to be left unchecked.
 
-The main test runs the program on made-up files, and compares all of the report and the catalog with a model that counts off days (src/model.tests). It varies the epoch, the leap pattern, the month lengths, the margin, the gaps in the solar table and every column of an inscription. The model follows the same reading of the spec, so it can't settle the open questions in NOTES.md.
+The main test runs the program on made-up files, and compares all of the report and the catalog with a model that counts off days (src/model.tests). It varies the epoch, the leap pattern, the month lengths, the margin, the gaps in the solar table and every column of an inscription. The model follows the same reading of the spec, so it can't show that the rules in NOTES.md are the right ones.
