@@ -119,13 +119,13 @@ pub proof fn months_follow_the_moon(lunar: Lunar, year: Year, month: Month) {
 
 // Nor do they run much ahead of the moon or behind it. Twelve moons take about 354.367 days, and
 // the years of a cycle, wherever it's begun, last from 354.36 to 354.38 on average.
-pub proof fn years_keep_pace_with_the_moon(lunar: Lunar, year: Year, a_cycle_later: Year) {
-  require a_cycle_later == year + lunar.rules.cycle_years
+pub proof fn years_keep_pace_with_the_moon(lunar: Lunar, first: Year, last: Year) {
+  require last - first + 1 == lunar.rules.cycle_years
 
-  spec elapsed = lunar.layout(a_cycle_later).new_year - lunar.layout(year).new_year
+  spec elapsed = lunar.layout(last).whole().last - lunar.layout(first).new_year + 1
   claim 35_436 * lunar.rules.cycle_years <= 100 * elapsed <= 35_438 * lunar.rules.cycle_years
 
-  cycles_are_alike(lunar.rules, year)
+  cycles_are_alike(lunar.rules, first)
 }
 
 proof fn cycles_are_alike(rules: Rules, year: Year) {
