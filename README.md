@@ -28,13 +28,13 @@ The exit code is 0 whatever the statuses, 1 for mistakes in a file, 2 for a wron
 ## The files
 The files in example/ are samples, so check their tables before you rely on them. The CSV files are UTF-8, need all of their columns, and may have others. Their digits may be Western, Persian or Arabic.
 
-**Inscriptions** (CSV). Leave blank what isn't inscribed, or can't be read with certainty.
+**Inscriptions** (CSV). Leave blank what isn't inscribed, or can't be read at all. A `?` is a mistake.
 
 | Column | Holds |
 |-|-|
 | id | Your name for the painting. |
 | painter | A name from the painters' file. If it's blank, any date from 622 to the end of this year will do. |
-| year | The digits as written. Four are a whole year, up to 9000. Fewer are its last digits, so `045` may be 45 or 1045. |
+| year | The digits as written. Four are a whole year, up to 9000. Fewer are its last digits, so `045` may be 45 or 1045. An `x` or `X` is one digit that can't be read, as in `10x5` or `4x`, but at least one has to be legible. |
 | month | 1 to 12, or a name such as `Ramadan`, `Rabi II`, `Mehr` or `رمضان`, which also settles the calendar. |
 | day | The day of the month. It needs a month. |
 | weekday | A name such as `Friday`, `Jomeh` or `جمعه`. |

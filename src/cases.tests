@@ -66,10 +66,19 @@ const padded_years = List.filled_by(9000, index => (index + 1).zero_pad(4))
 pub fn years_ending_in(digits: Str) -> List<Int> {
   var years = List<Int>()
   for index, padded in padded_years {
-    if padded.ends_with(digits) { years.push(index + 1) }
+    if could_read(digits, padded.last_bytes(digits.size)) { years.push(index + 1) }
   }
 
   years
+}
+
+// Whether wear could have turned the original into what's seen.
+fn could_read(seen: Str, original: Str) -> Bool {
+  for at, c in seen.bytes {
+    if c != original[at] and c != 'x' and c != 'X' { return false }
+  }
+
+  true
 }
 
 fn pick(edit rng: Rng, choices: [Int]) -> Int { choices[rng.below(choices.size)] }
@@ -148,6 +157,18 @@ fn some_spelling(edit rng: Rng, year: Int) -> Text {
   "{year} {["CE", "ce", "Ce"][rng.below(3)]}"
 }
 
+// Loses up to `most` of the digits, but never all of them.
+fn worn(edit rng: Rng, digits: Str, most: Int) -> Text {
+  if digits.size < 2 { return digits }
+  var text = copy digits
+  for _ in 0..rng.below(min(most + 1, digits.size)) {
+    at = rng.below(digits.size)
+    text = "{text[..at]}{["x", "X"][rng.below(2)]}{text[at + 1..]}"
+  }
+
+  text
+}
+
 // Most rows name a date at an edge: of a month, a year, the solar table or the working years.
 fn some_row(edit rng: Rng, tables: Tables, start: Int, painter: Str, this_year: Int) -> Row {
   from = max(622, start - 2 + rng.below(12))
@@ -168,6 +189,7 @@ fn some_row(edit rng: Rng, tables: Tables, start: Int, painter: Str, this_year: 
   // With no painter, fewer digits would leave too many years to count off.
   is_unknown = rng.below(10) == 0
   digit_count = if is_unknown { 2 + rng.below(3) } else { rng.below(5) }
+  most_lost = if is_unknown { digit_count - 2 } else { pick(edit rng, [0, 3]) }
   has_weekday = rng.below(2) == 0 or (digit_count == 0 and month == 0)
   calendar = ["", "", "lunar", "solar"][rng.below(4)]
   Row {
@@ -175,7 +197,7 @@ fn some_row(edit rng: Rng, tables: Tables, start: Int, painter: Str, this_year: 
     from: if is_unknown { 622 } else { from },
     to: if is_unknown { this_year } else { to },
     working_cells: "{some_spelling(edit rng, from)},{some_spelling(edit rng, to)}",
-    digits: year.zero_pad(4).last_bytes(digit_count),
+    digits: worn(edit rng, year.zero_pad(4).last_bytes(digit_count), most_lost),
     month,
     day: if month == 0 { 0 } else { day },
     weekday: if has_weekday { weekday_titles[rng.below(7)] } else { "" },

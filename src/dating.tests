@@ -1,6 +1,5 @@
 import time
-import ./helpers { calendars_with_margin }
-import ./readings { YearDigits }
+import ./helpers { calendars_with_margin, digits }
 
 fn dated(inscription: Inscription, from: time.Year, to: time.Year, margin: u8 = 2) -> Dating {
   date(inscription, WorkingYears { from, to }, calendars_with_margin(margin))
@@ -10,7 +9,7 @@ fn dates(dating: Dating) -> List<Text> { dating.kept.map(kept => kept.catalog_da
 
 fn texts(lines: [Line]) -> List<Text> { lines.map(line => line.text) }
 
-fn ending(value: Int) -> Inscription { Inscription { year: YearDigits { value, modulus: 100 } } }
+fn ending(value: Int) -> Inscription { Inscription { year: digits("{value}") } }
 
 test "a shortened year alone" {
   dating = dated(ending(45), 1587, 1635)
@@ -79,4 +78,9 @@ test "what the solar table lacks is left open" {
   expect dated(ending(11), 1600, 1940).status() == :provisional
   expect dated(ending(11), 1600, 1940).unchecked[0].text
     == "1011 SH to 1211 SH: 3 years not in the solar table"
+}
+
+test "only the years that the digits stand for are counted as missing from the solar table" {
+  expect texts(dated(Inscription { year: digits("4x") }, 1666, 1764).unchecked)
+    == ["1044 SH to 1143 SH: 10 years not in the solar table"]
 }

@@ -1,13 +1,15 @@
 // Reads the inscriptions, as the cataloger transcribed them.
 import csv
 import time
+import unicode
 import ./calendars { Calendar }
 import ./days { Weekday }
 import ./months { DayOfMonth, Month, Part, max_year }
 import ./names
 import ./painters { Painters }
-import ./readings { Inscription, WorkingYears, YearDigits }
+import ./readings { Inscription, WorkingYears }
 import ./sheet { BadRow, cell }
+import ./years { Place, YearDigits }
 
 pub data Painter { name: Text, working: WorkingYears }
 pub data Entry { id: Text, painter: Painter?, inscription: Inscription }
@@ -53,7 +55,7 @@ fn read_inscription(row: csv.Reader) -> Inscription {
     fail bad(cell(row, "month"), "isn't a {stated.name} month")
   }
 
-  if year.modulus == 1 and month is none and weekday is none {
+  if year.places.is_empty() and month is none and weekday is none {
     fail BadRow { message: "there's no year, month or weekday" }
   }
 
@@ -61,14 +63,27 @@ fn read_inscription(row: csv.Reader) -> Inscription {
 }
 
 fn read_year(text: Str) -> YearDigits {
-  if text.is_empty() { return YearDigits { value: 0, modulus: 1 } }
-  value = sheet.number(text) else fail bad(text, "isn't a year of one to four digits")
-  modulus = sheet.powers_of_ten[text.char_count()]
-  if modulus == 10_000 and not (1 <= value <= max_year) {
+  if text.is_empty() { return YearDigits { places: [] } }
+  places = places_in(text) else fail bad(text, "isn't a year of one to four digits")
+  if places.all(place => place is none) { fail bad(text, "has no digit that can be read") }
+
+  year = YearDigits { places }
+  if places.size == 4 and year.full_years().is_empty() {
     fail bad(text, "isn't a year from 1 to {max_year}")
   }
 
-  YearDigits { value, modulus }
+  year
+}
+
+// Reads up to four places, each of which is a digit, or an x for one that's lost.
+fn places_in(text: Str) -> List<Place>? {
+  var places = List<Place>()
+  for c in text.chars {
+    if places.size == 4 { return none }
+    places.push(if c is 'x' | 'X' { none } else { try unicode.digit_value(c) })
+  }
+
+  places
 }
 
 // A name gives away the calendar, and a number doesn't.

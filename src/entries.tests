@@ -1,3 +1,4 @@
+import ./helpers { digits }
 import ./painters
 
 fn entry(row: Str) -> Entry {
@@ -15,7 +16,7 @@ test "a full row" {
     id: "M1",
     painter: Painter { name: "reza", working: WorkingYears { from: 1587, to: 1635 } },
     inscription: Inscription {
-      year: YearDigits { value: 1045, modulus: 10_000 },
+      year: digits("1045"),
       part: :day(9, 12),
       weekday: :friday,
       calendar: :lunar,
@@ -24,10 +25,22 @@ test "a full row" {
 }
 
 test "leading zeros count as inscribed digits" {
-  expect entry("M1,,45,,,,").inscription.year == YearDigits { value: 45, modulus: 100 }
-  expect entry("M1,,۰۴۵,,,,").inscription.year == YearDigits { value: 45, modulus: 1000 }
-  expect entry("M1,,00,,,,").inscription.year == YearDigits { value: 0, modulus: 100 }
-  expect entry("M1,,,9,,,").inscription.year == YearDigits { value: 0, modulus: 1 }
+  expect entry("M1,,45,,,,").inscription.year == digits("45")
+  expect entry("M1,,۰۴۵,,,,").inscription.year == digits("045")
+  expect entry("M1,,00,,,,").inscription.year == digits("00")
+  expect entry("M1,,,9,,,").inscription.year == digits("")
+}
+
+test "an x is one lost digit" {
+  expect entry("M1,,{each("10x5", "10X5", "۱۰x۵")},,,,").inscription.year.places == [1, 0, none, 5]
+  expect complaint("M1,,{each("9xxx", "x000", "000x", "0x")},,,,") == "accepted"
+}
+
+test "a year needs a digit that can be read, and a whole one has to be possible" {
+  lost = each("x", "xX", "xxx", "xxxx")
+  expect complaint("M1,,{lost},Rajab,,,") == "\"{lost}\" has no digit that can be read"
+  late = each("9xx1", "91xx", "9x5x")
+  expect complaint("M1,,{late},,,,") == "\"{late}\" isn't a year from 1 to 9000"
 }
 
 test "a month's name settles the calendar, and its number doesn't" {
@@ -44,7 +57,7 @@ test "the digit in a month's name may be Persian or Arabic, like any other" {
 test "what can't be read is refused" {
   expect complaint(",,45,,,,") == "the id is blank"
   expect complaint("M1,Rezza,45,,,,") == `"Rezza" isn't among the painters`
-  year = each("10450", "-45", "1?45", "4.5")
+  year = each("10450", "-45", "1?45", "4.5", "10x45", "1x?5", "4 x", "4×")
   expect complaint("M1,,{year},,,,") == "\"{year}\" isn't a year of one to four digits"
   expect complaint("M1,,0000,,,,") == `"0000" isn't a year from 1 to 9000`
   expect complaint("M1,,9001,,,,") == `"9001" isn't a year from 1 to 9000`

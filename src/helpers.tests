@@ -4,12 +4,18 @@ import ./calendars { Calendars }
 import ./days { Day, Span }
 import ./lunar { Lunar, Margin, Rules }
 import ./solar { Solar, SolarMonths }
+import ./years { YearDigits }
 
 pub fn day(date: Str) -> Day {
   (time.Date.parse(date) else panic("a test has a bad date")).day_number()
 }
 
 pub fn span(first: Str, last: Str) -> Span { Span { first: day(first), last: day(last) } }
+
+// Any character but a digit is a lost one.
+pub fn digits(written: Str) -> YearDigits {
+  YearDigits { places: written.bytes.map(c => if c.is_digit() { Int(c - '0') } else { none }) }
+}
 
 // The commonest leap pattern.
 pub fn lunar_rules(margin_days: Margin) -> Rules {

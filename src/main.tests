@@ -255,3 +255,52 @@ test "each limit includes its ends: 9 leap years in 25, and 19 and 23 March" wit
     }
   })
 }
+
+// Runs a test on worn inscriptions, with a solar table that only has 1309 to 1311.
+fn with_worn_rows(rows: [Str], scene: fn()) {
+  with_rows("{rows.join("\n")}\n", () => {
+    write_tables(
+      new_years: `"1309": "1930-03-21", "1310": "1931-03-22", "1311": "1932-03-21"`,
+      painters: "Reza Abbasi,1587,1635\nMuin,1635,1697\nAli Ashraf,1690,1740\nWorkshop,1885,1945\n",
+    )
+    scene()
+  })
+}
+
+fn expect_report(rows: [Str], report: Str) {
+  with_worn_rows(rows, () => {
+    expect run_command(usual) == CommandResult { stdout: report }
+  })
+}
+
+test "a lost digit is tried as each of the ten" with scenarios {
+  expect_report(["A,Muin,10x2,Shawwal,15,Monday,", "B,Reza Abbasi,۴X,Muharram,1,Friday,"], """
+    A (Muin, working 1635 to 1697): ambiguous
+      fits       15 Shawwal 1052 AH / Monday 5 January 1643
+                 reckoned as Tuesday 6 January 1643, and moved within the margin to match the weekday
+      fits       15 Shawwal 1072 AH / Monday 5 June 1662
+                 reckoned as Saturday 3 June 1662, and moved within the margin to match the weekday
+      fits       15 Shawwal 1082 AH / Monday 15 February 1672
+                 reckoned as Sunday 14 February 1672, and moved within the margin to match the weekday
+      fits       15 Shawwal 1092 AH / Monday 27 October 1681
+                 reckoned as Tuesday 28 October 1681, and moved within the margin to match the weekday
+      dropped    15 Shawwal 1042 AH (25 April 1633) and earlier: before the working years
+      dropped    15 Shawwal 1062 AH (19 September 1652): a Thursday, with no Monday within the margin of 2 days
+      dropped    solar readings: the inscription names a lunar month or year
+
+    B (Reza Abbasi, working 1587 to 1635): ambiguous
+      fits       1 Muharram 1040 AH / Friday 9 August 1630
+                 reckoned as Saturday 10 August 1630, and moved within the margin to match the weekday
+      fits       1 Muharram 1041 AH / Friday 1 August 1631
+                 reckoned as Wednesday 30 July 1631, and moved within the margin to match the weekday
+      fits       1 Muharram 1043 AH / Friday 8 July 1633
+      fits       1 Muharram 1045 AH / Friday 15 June 1635
+                 reckoned as Sunday 17 June 1635, and moved within the margin to match the weekday
+      dropped    1 Muharram 949 AH (27 April 1542) and earlier: before the working years
+      dropped    1 Muharram 1042 AH (19 July 1632): a Monday, with no Friday within the margin of 2 days
+      dropped    1 Muharram 1044 AH (27 June 1634): a Tuesday, with no Friday within the margin of 2 days
+      dropped    1 Muharram 1046 AH (5 June 1636) and later: after the working years
+      dropped    solar readings: the inscription names a lunar month or year
+
+    """)
+}

@@ -3,14 +3,10 @@ import time
 import ./calendars { Calendar, Calendars }
 import ./days { Span, Weekday }
 import ./lunar
-import ./months { Part, Year, max_year }
+import ./months { Part, Year }
 import ./solar
 import ./verdicts { Clues, Verdict, judge }
-
-// The last digits of a year. "045" has the value 45 and the modulus 1,000, and an inscription with
-// no year has the modulus 1, which every year matches.
-pub data YearDigits { value: Int, modulus: Int }
-  where 0 <= value < modulus, modulus is 1 | 10 | 100 | 1000 | 10_000
+import ./years { YearDigits }
 
 pub data Inscription {
   year: YearDigits,
@@ -73,49 +69,38 @@ pub fn readings_of(
   claim are_in_order(result)
 
   clues = Clues { part: inscription.part, weekday: inscription.weekday, working: working.days() }
-  years = inscription.year.full_years()
+  full_years = inscription.year.full_years()
   lunar_readings = if inscription.calendar == :solar {
     []
   } else {
-    judge_each(calendars, :lunar, years, clues)
+    judge_each(calendars, :lunar, full_years, clues)
   }
 
   solar_readings = if inscription.calendar == :lunar {
     []
   } else {
-    judge_each(calendars, :solar, years, clues)
+    judge_each(calendars, :solar, full_years, clues)
   }
 
   lunar_readings + solar_readings
 }
 
-pub spec fn could_be(inscription: Inscription, calendar: Calendar, year: Int) -> Bool {
-  year % inscription.year.modulus == inscription.year.value
+pub spec fn could_be(inscription: Inscription, calendar: Calendar, year: Year) -> Bool {
+  inscription.year.could_end(year)
     and (inscription.calendar is none or inscription.calendar == calendar)
 }
 
 fn judge_each(
   calendars: Calendars,
   calendar: Calendar,
-  years: [Year],
+  full_years: [Year],
   clues: Clues,
 ) -> List<Reading> {
-  years.map(year => Reading { calendar, year, verdict: judge(calendars, calendar, year, clues) })
-}
-
-fn YearDigits.full_years(self) -> List<Year> {
-  claim every year: Year { result.has(year) == (year % @modulus == @value) }
-  claim every later in 0..result.size, earlier in 0..later { result[earlier] < result[later] }
-
-  var years = List<Year>(), next = if @value == 0 { @modulus } else { @value }
-  while next <= max_year {
-    invariant next >= 1 and next % @modulus == @value
-
-    years.push(next)
-    next += @modulus
-  }
-
-  years
+  full_years.map(year => Reading {
+    calendar,
+    year,
+    verdict: judge(calendars, calendar, year, clues),
+  })
 }
 
 // The report says "and earlier" or "and later" without saying how far. That's true all the way: if

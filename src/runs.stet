@@ -3,7 +3,8 @@ import ./calendars { Calendar }
 import ./readings { Reading, are_in_order }
 
 // The readings of one calendar from `first` to `last`, which are the same if there's only one.
-pub data Run { first: Reading, last: Reading }
+// Their years needn't be evenly spaced, so they're counted.
+pub data Run { first: Reading, last: Reading, count: Int }
 
 pub fn Run.is_one_reading(self) -> Bool { @first.year == @last.year }
 
@@ -57,8 +58,9 @@ pub fn runs_of(readings: [Reading]) -> List<Run> {
 
     if not runs.is_empty() and can_share_a_line(runs[runs.size - 1].last, reading) {
       runs[runs.size - 1].last = reading
+      runs[runs.size - 1].count += 1
     } else {
-      runs.push(Run { first: reading, last: reading })
+      runs.push(Run { first: reading, last: reading, count: 1 })
     }
   }
 

@@ -39,7 +39,7 @@ pub fn cell(row: csv.Reader, column: Str) -> Str {
   unicode.trim(row.get(column) else panic("each_row was asked to check for this column"))
 }
 
-pub const powers_of_ten = [1, 10, 100, 1000, 10_000]
+const powers_of_ten = [1, 10, 100, 1000, 10_000]
 
 // Reads up to four digits, which may be Western, Persian or Arabic.
 pub fn number(text: Str) -> Int? {

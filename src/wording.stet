@@ -51,7 +51,7 @@ pub fn remarks(fit: Fit, inscription: Inscription, working: Span) -> List<Text> 
 
 // Says why a run of neighboring readings wasn't kept. They share their calendar and their reason.
 pub fn explain(run: Run, inscription: Inscription, margin: Margin) -> Text {
-  Run { first, last } = run
+  Run { first, last, count } = run
   date = hijri_date(first.calendar, first.year, inscription.part)
   last_date = hijri_date(last.calendar, last.year, inscription.part)
 
@@ -78,7 +78,6 @@ pub fn explain(run: Run, inscription: Inscription, margin: Margin) -> Text {
       "{found}, with no {wanted} within the margin of {count_days(margin)}"
     }
     :unchecked(_) if not run.is_one_reading() => {
-      count = (last.year - first.year) / inscription.year.modulus + 1
       "{date} to {last_date}: {count} years not in the solar table"
     }
     :unchecked(missing_year) => "{date}: the solar table has no new year day for {missing_year}"

@@ -1,0 +1,48 @@
+// Works out which years the digits of an inscription could stand for.
+import ./months { Year }
+
+pub type Digit = Int where 0 <= it <= 9
+
+// One place in a year. It's none if its digit can't be read.
+pub type Place = Digit?
+
+// The last places of a year, as they're written. An inscription with no year has no places, and
+// so matches every year.
+pub data YearDigits { places: List<Place> } where places.size <= 4
+
+fn could_hold(place: Place, digit: Int) -> Bool { place is none or place == digit }
+
+// The ones are at 0, and the thousands at 3. A place that was left off is as good as lost.
+fn YearDigits.place(self, from_end: Size) -> Place {
+  if from_end < @places.size { @places[@places.size - 1 - from_end] } else { none }
+}
+
+pub fn YearDigits.could_end(self, year: Year) -> Bool {
+  could_hold(@place(3), year / 1000)
+    and could_hold(@place(2), year / 100 % 10)
+    and could_hold(@place(1), year / 10 % 10)
+    and could_hold(@place(0), year % 10)
+}
+
+pub fn YearDigits.full_years(self) -> List<Year> {
+  claim every year: Year { result.has(year) == @could_end(year) }
+  claim every later in 0..result.size, earlier in 0..later { result[earlier] < result[later] }
+
+  years_like(@place(3), @place(2), @place(1), @place(0))
+}
+
+// Builds the years up a place at a time, since trying all 9,000 for each row would be slow.
+fn years_like(thousands: Place, hundreds: Place, tens: Place, ones: Place) -> List<Year> {
+  millennia = with_place([0], thousands)
+  centuries = with_place(millennia, hundreds)
+  decades = with_place(centuries, tens)
+  with_place(decades, ones).filter_map(number => Year.of(number))
+}
+
+// Writes each digit that the place could hold after each of the numbers.
+fn with_place(numbers: [Int], place: Place) -> List<Int> {
+  require every number in numbers { 0 <= number < 1000 }
+
+  if place is some(digit) { return numbers.map(number => number * 10 + digit) }
+  numbers.flat_map(number => List.filled_by(10, digit => number * 10 + digit))
+}
