@@ -72,6 +72,20 @@ pub fn years_ending_in(digits: Str) -> List<Int> {
   years
 }
 
+// The years that give these digits when a scribe leaves out one zero after a leading 1.
+pub fn years_with_a_zero(digits: Str) -> List<Int> {
+  var years = List<Int>()
+  if digits.size != 3 { return years }
+  for year in 1000..2000 {
+    whole = "{year}"
+    if [1, 2, 3].any(at => whole[at] == '0' and could_read(digits, whole[..at] + whole[at + 1..])) {
+      years.push(year)
+    }
+  }
+
+  years
+}
+
 // Whether wear could have turned the original into what's seen.
 fn could_read(seen: Str, original: Str) -> Bool {
   for at, c in seen.bytes {
@@ -157,6 +171,17 @@ fn some_spelling(edit rng: Rng, year: Int) -> Text {
   "{year} {["CE", "ce", "Ce"][rng.below(3)]}"
 }
 
+// Writes the year's last digits. For three, a scribe may leave out a zero in place of the first.
+fn some_digits(edit rng: Rng, year: Int, count: Int) -> Text {
+  whole = year.zero_pad(4)
+  at = 1 + rng.below(3)
+  if count == 3 and whole[at] == '0' {
+    whole[..at] + whole[at + 1..]
+  } else {
+    whole.last_bytes(count)
+  }
+}
+
 // Loses up to `most` of the digits, but never all of them.
 fn worn(edit rng: Rng, digits: Str, most: Int) -> Text {
   if digits.size < 2 { return digits }
@@ -189,6 +214,7 @@ fn some_row(edit rng: Rng, tables: Tables, start: Int, painter: Str, this_year: 
   // With no painter, fewer digits would leave too many years to count off.
   is_unknown = rng.below(10) == 0
   digit_count = if is_unknown { 2 + rng.below(3) } else { rng.below(5) }
+  digits = some_digits(edit rng, year, digit_count)
   most_lost = if is_unknown { digit_count - 2 } else { pick(edit rng, [0, 3]) }
   has_weekday = rng.below(2) == 0 or (digit_count == 0 and month == 0)
   calendar = ["", "", "lunar", "solar"][rng.below(4)]
@@ -197,7 +223,7 @@ fn some_row(edit rng: Rng, tables: Tables, start: Int, painter: Str, this_year: 
     from: if is_unknown { 622 } else { from },
     to: if is_unknown { this_year } else { to },
     working_cells: "{some_spelling(edit rng, from)},{some_spelling(edit rng, to)}",
-    digits: worn(edit rng, year.zero_pad(4).last_bytes(digit_count), most_lost),
+    digits: worn(edit rng, digits, most_lost),
     month,
     day: if month == 0 { 0 } else { day },
     weekday: if has_weekday { weekday_titles[rng.below(7)] } else { "" },

@@ -184,7 +184,7 @@ fn keep_all(
     :fits(fit) = verdict else continue
     hijri = wording.hijri_date(calendar, year, inscription.part)
     western = wording.western_date(fit, inscription, calendars.margin(calendar))
-    remarks = wording.remarks(fit, inscription, working.days())
+    remarks = wording.remarks(year, fit, inscription, working.days())
     all.push(Kept { calendar, year, fit, catalog_date: "{hijri} / {western}", remarks })
   }
 

@@ -84,3 +84,10 @@ test "only the years that the digits stand for are counted as missing from the s
   expect texts(dated(Inscription { year: digits("4x") }, 1666, 1764).unchecked)
     == ["1044 SH to 1143 SH: 10 years not in the solar table"]
 }
+
+test "a supplied zero is the first remark, unless a lost digit could be that zero" {
+  expect dated(Inscription { year: digits("145") }, 1587, 1635).kept[0].remarks
+    == ["a zero is supplied in the year", "partly outside the working years"]
+  expect dated(Inscription { year: digits("x45") }, 1587, 1635).kept[0].remarks
+    == ["partly outside the working years"]
+}

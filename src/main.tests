@@ -304,3 +304,38 @@ test "a lost digit is tried as each of the ten" with scenarios {
 
     """)
 }
+
+test "a zero that the scribe left out is supplied, and remarked on" with scenarios {
+  expect_report(["A,Reza Abbasi,139,,,,", "B,Ali Ashraf,115,,,,lunar"], """
+    A (Reza Abbasi, working 1587 to 1635): dated
+      fits       1039 AH / 21 August 1629 to 9 August 1630 (±2 days)
+                 a zero is supplied in the year
+      dropped    139 AH (9 June 756 to 28 May 757): before the working years
+      dropped    1139 AH (29 August 1726 to 18 August 1727) and later: after the working years
+      dropped    139 SH (not dated by the solar table): before the working years in any case
+      dropped    1039 SH (not dated by the solar table) and later: after the working years in any case
+
+    B (Ali Ashraf, working 1690 to 1740): ambiguous
+      fits       1105 AH / 2 September 1693 to 21 August 1694 (±2 days)
+                 a zero is supplied in the year
+      fits       1115 AH / 17 May 1703 to 5 May 1704 (±2 days)
+      fits       1150 AH / 1 May 1737 to 20 April 1738 (±2 days)
+                 a zero is supplied in the year
+      dropped    1015 AH (9 May 1606 to 27 April 1607) and earlier: before the working years
+      dropped    2115 AH (6 August 2673 to 25 July 2674) and later: after the working years
+      dropped    solar readings: the inscription names a lunar month or year
+
+    """)
+}
+
+test "a lost first digit may be the 1 before a zero that was left out" with scenarios {
+  expect_report(["A,Workshop,x39,Mehr,1,,"], """
+    A (Workshop, working 1885 to 1945): dated
+      fits       1 Mehr 1309 SH / 23 September 1930
+                 a zero is supplied in the year
+      dropped    1 Mehr 1239 SH (not dated by the solar table) and earlier: before the working years in any case
+      dropped    1 Mehr 1339 SH (not dated by the solar table) and later: after the working years in any case
+      dropped    lunar readings: the inscription names a solar month or year
+
+    """)
+}

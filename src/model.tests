@@ -159,10 +159,11 @@ fn in_words(days: [Int]) -> Text {
   if size == 0 { last.join(" ") } else { "{first[..size].join(" ")} to {last.join(" ")}" }
 }
 
-// Goes through the years that end in the row's digits, from the earliest.
+// Goes through the years that the row's digits stand for, from the earliest.
 fn add_years(edit lists: Lists, tables: Tables, row: Row, era: Str) {
   var early = List<Int>(), late = List<Int>(), outcomes = List<(Int, Outcome)>()
-  for year in cases.years_ending_in(row.digits) {
+  plain = Set.of(cases.years_ending_in(row.digits))
+  for year in plain.union(Set.of(cases.years_with_a_zero(row.digits))).keys().sorted() {
     // Counting off every day of 9,000 years would be too slow, so the distant ones are left out.
     begins = if era == "AH" { date_of(tables.lunar_new_years[year - 1]).year } else { year + 621 }
     if begins < row.from - 3 {
@@ -192,7 +193,10 @@ fn add_years(edit lists: Lists, tables: Tables, row: Row, era: Str) {
   for neighbors in outcomes.chunks_by(((_, outcome)) => outcome) {
     (year, outcome) = neighbors[0]
     match outcome {
-      :fits(fit) => lists.fits.push(fit)
+      :fits(fit) if plain.has(year) => lists.fits.push(fit)
+      :fits(fit) => {
+        lists.fits.push(Fit { ..fit, remarks: ["a zero is supplied in the year"] + fit.remarks })
+      }
       :impossible(text) => lists.dropped.push(text)
       :unfinished(text) => lists.unchecked.push(text)
       :unlisted if neighbors.size == 1 => {

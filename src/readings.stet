@@ -49,7 +49,7 @@ pub fn readings_of(
   working: WorkingYears,
   calendars: Calendars,
 ) -> List<Reading> {
-  // Every year that ends in the inscribed digits is listed, in each calendar that may be meant.
+  // Every year that the digits could stand for is listed, in each calendar that may be meant.
   claim every calendar: Calendar, year: Year {
     if could_be(inscription, calendar, year) {
       any reading in result { reading.calendar == calendar and reading.year == year }
@@ -86,7 +86,7 @@ pub fn readings_of(
 }
 
 pub spec fn could_be(inscription: Inscription, calendar: Calendar, year: Year) -> Bool {
-  inscription.year.could_end(year)
+  inscription.year.could_stand_for(year)
     and (inscription.calendar is none or inscription.calendar == calendar)
 }
 

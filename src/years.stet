@@ -24,11 +24,35 @@ pub fn YearDigits.could_end(self, year: Year) -> Bool {
     and could_hold(@place(0), year % 10)
 }
 
+// Whether the places are those of a year that begins with 1, less one of its zeros.
+spec fn YearDigits.could_lack_a_zero_of(self, year: Year) -> Bool {
+  (hundreds, tens, ones) = (year / 100 % 10, year / 10 % 10, year % 10)
+  [first, second, third] = @places else return false
+  1000 <= year <= 1999
+    and could_hold(first, 1)
+    and ((hundreds == 0 and could_hold(second, tens) and could_hold(third, ones))
+      or (tens == 0 and could_hold(second, hundreds) and could_hold(third, ones))
+      or (ones == 0 and could_hold(second, hundreds) and could_hold(third, tens)))
+}
+
+pub spec fn YearDigits.could_stand_for(self, year: Year) -> Bool {
+  @could_end(year) or @could_lack_a_zero_of(year)
+}
+
 pub fn YearDigits.full_years(self) -> List<Year> {
-  claim every year: Year { result.has(year) == @could_end(year) }
+  claim every year: Year { result.has(year) == @could_stand_for(year) }
   claim every later in 0..result.size, earlier in 0..later { result[earlier] < result[later] }
 
-  years_like(@place(3), @place(2), @place(1), @place(0))
+  var all = years_like(@place(3), @place(2), @place(1), @place(0))
+  if @places is [first, second, third] and could_hold(first, 1) {
+    all.append(years_like(1, 0, second, third))
+    all.append(years_like(1, second, 0, third))
+    all.append(years_like(1, second, third, 0))
+  }
+
+  all.sort()
+  all.dedup()
+  all
 }
 
 // Builds the years up a place at a time, since trying all 9,000 for each row would be slow.
