@@ -19,7 +19,7 @@ pub data Row {
   from: Int,
   to: Int,
   working_cells: Text,  // How `from` and `to` are written in the painters' file.
-  digits: Text,
+  years: List<Text>,
   month: Int,
   day: Int,
   weekday: Text,
@@ -194,6 +194,24 @@ fn worn(edit rng: Rng, digits: Str, most: Int) -> Text {
   text
 }
 
+// Most cells have just one.
+fn some_choice_count(edit rng: Rng) -> Int { pick(edit rng, [1, 1, 1, 1, 1, 2, 2, 3, 4]) }
+
+// The choices for a year and its neighbors, in each of which `least_read` digits are legible.
+fn some_years(edit rng: Rng, year: Int, least_read: Int) -> List<Text> {
+  if least_read == 0 and rng.below(5) == 0 { return [""] }
+
+  var years = List<Text>()
+  for index in 0..some_choice_count(edit rng) {
+    near = if index == 0 { year } else { (year - 3 + rng.below(7)).clamp(1, 9000) }
+    count = max(least_read, 1 + rng.below(4))
+    digits = some_digits(edit rng, near, count)
+    years.push(worn(edit rng, digits, pick(edit rng, [0, count - least_read])))
+  }
+
+  years
+}
+
 // Most rows name a date at an edge: of a month, a year, the solar table or the working years.
 fn some_row(edit rng: Rng, tables: Tables, start: Int, painter: Str, this_year: Int) -> Row {
   from = max(622, start - 2 + rng.below(12))
@@ -213,17 +231,15 @@ fn some_row(edit rng: Rng, tables: Tables, start: Int, painter: Str, this_year: 
 
   // With no painter, fewer digits would leave too many years to count off.
   is_unknown = rng.below(10) == 0
-  digit_count = if is_unknown { 2 + rng.below(3) } else { rng.below(5) }
-  digits = some_digits(edit rng, year, digit_count)
-  most_lost = if is_unknown { digit_count - 2 } else { pick(edit rng, [0, 3]) }
-  has_weekday = rng.below(2) == 0 or (digit_count == 0 and month == 0)
+  years = some_years(edit rng, year, if is_unknown { 2 } else { 0 })
+  has_weekday = rng.below(2) == 0 or (years == [""] and month == 0)
   calendar = ["", "", "lunar", "solar"][rng.below(4)]
   Row {
     painter: if is_unknown { "" } else { painter },
     from: if is_unknown { 622 } else { from },
     to: if is_unknown { this_year } else { to },
     working_cells: "{some_spelling(edit rng, from)},{some_spelling(edit rng, to)}",
-    digits: worn(edit rng, digits, most_lost),
+    years,
     month,
     day: if month == 0 { 0 } else { day },
     weekday: if has_weekday { weekday_titles[rng.below(7)] } else { "" },
@@ -281,6 +297,10 @@ pub fn painters_csv(rows: [Row]) -> Text {
   text
 }
 
+fn cell(choices: [Text]) -> Text {
+  choices.join([" or ", " OR ", " یا "][choices.sum(choice => choice.size) % 3])
+}
+
 pub fn inscriptions_csv(rows: [Row]) -> Text {
   var text = "id,painter,year,month,day,weekday,calendar\n"
   for index, row in rows {
@@ -291,7 +311,7 @@ pub fn inscriptions_csv(rows: [Row]) -> Text {
     }
 
     day = if row.day == 0 { "" } else { "{row.day}" }
-    text.add("M{index},{row.painter},{row.digits},{month},{day},{row.weekday},{calendar}\n")
+    text.add("M{index},{row.painter},{cell(row.years)},{month},{day},{row.weekday},{calendar}\n")
   }
 
   text

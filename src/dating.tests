@@ -9,7 +9,7 @@ fn dates(dating: Dating) -> List<Text> { dating.kept.map(kept => kept.catalog_da
 
 fn texts(lines: [Line]) -> List<Text> { lines.map(line => line.text) }
 
-fn ending(value: Int) -> Inscription { Inscription { year: digits("{value}") } }
+fn ending(value: Int) -> Inscription { Inscription { years: [digits("{value}")] } }
 
 test "a shortened year alone" {
   dating = dated(ending(45), 1587, 1635)
@@ -81,13 +81,13 @@ test "what the solar table lacks is left open" {
 }
 
 test "only the years that the digits stand for are counted as missing from the solar table" {
-  expect texts(dated(Inscription { year: digits("4x") }, 1666, 1764).unchecked)
+  expect texts(dated(Inscription { years: [digits("4x")] }, 1666, 1764).unchecked)
     == ["1044 SH to 1143 SH: 10 years not in the solar table"]
 }
 
 test "a supplied zero is the first remark, unless a lost digit could be that zero" {
-  expect dated(Inscription { year: digits("145") }, 1587, 1635).kept[0].remarks
+  expect dated(Inscription { years: [digits("145")] }, 1587, 1635).kept[0].remarks
     == ["a zero is supplied in the year", "partly outside the working years"]
-  expect dated(Inscription { year: digits("x45") }, 1587, 1635).kept[0].remarks
+  expect dated(Inscription { years: [digits("x45")] }, 1587, 1635).kept[0].remarks
     == ["partly outside the working years"]
 }

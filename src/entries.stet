@@ -3,6 +3,7 @@ import csv
 import time
 import unicode
 import ./calendars { Calendar }
+import ./choices
 import ./days { Weekday }
 import ./months { DayOfMonth, Month, Part, max_year }
 import ./names
@@ -45,7 +46,7 @@ fn read_painter(name: Str, known: Painters) -> Painter? {
 }
 
 fn read_inscription(row: csv.Reader) -> Inscription {
-  year = read_year(cell(row, "year"))
+  year_choices = choices.split(cell(row, "year")).map(read_year)
   (month, month_calendar) = read_month(cell(row, "month"))
   part = part_of(month, read_day(cell(row, "day")))
   weekday = read_weekday(cell(row, "weekday"))
@@ -55,20 +56,24 @@ fn read_inscription(row: csv.Reader) -> Inscription {
     fail bad(cell(row, "month"), "isn't a {stated.name} month")
   }
 
-  if year.places.is_empty() and month is none and weekday is none {
+  if year_choices.is_empty() and month is none and weekday is none {
     fail BadRow { message: "there's no year, month or weekday" }
   }
 
-  Inscription { year, part, weekday, calendar: named else month_calendar }
+  Inscription {
+    years: if year_choices.is_empty() { [YearDigits { places: [] }] } else { year_choices },
+    part,
+    weekday,
+    calendar: named else month_calendar,
+  }
 }
 
 fn read_year(text: Str) -> YearDigits {
-  if text.is_empty() { return YearDigits { places: [] } }
   places = places_in(text) else fail bad(text, "isn't a year of one to four digits")
   if places.all(place => place is none) { fail bad(text, "has no digit that can be read") }
 
   year = YearDigits { places }
-  if places.size == 4 and year.full_years().is_empty() {
+  if places.size == 4 and years.full_years([year]).is_empty() {
     fail bad(text, "isn't a year from 1 to {max_year}")
   }
 

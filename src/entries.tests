@@ -16,7 +16,7 @@ test "a full row" {
     id: "M1",
     painter: Painter { name: "reza", working: WorkingYears { from: 1587, to: 1635 } },
     inscription: Inscription {
-      year: digits("1045"),
+      years: [digits("1045")],
       part: :day(9, 12),
       weekday: :friday,
       calendar: :lunar,
@@ -25,14 +25,15 @@ test "a full row" {
 }
 
 test "leading zeros count as inscribed digits" {
-  expect entry("M1,,45,,,,").inscription.year == digits("45")
-  expect entry("M1,,۰۴۵,,,,").inscription.year == digits("045")
-  expect entry("M1,,00,,,,").inscription.year == digits("00")
-  expect entry("M1,,,9,,,").inscription.year == digits("")
+  expect entry("M1,,45,,,,").inscription.years == [digits("45")]
+  expect entry("M1,,۰۴۵,,,,").inscription.years == [digits("045")]
+  expect entry("M1,,00,,,,").inscription.years == [digits("00")]
+  expect entry("M1,,,9,,,").inscription.years == [digits("")]
 }
 
 test "an x is one lost digit" {
-  expect entry("M1,,{each("10x5", "10X5", "۱۰x۵")},,,,").inscription.year.places == [1, 0, none, 5]
+  expect entry("M1,,{each("10x5", "10X5", "۱۰x۵")},,,,").inscription.years[0].places
+    == [1, 0, none, 5]
   expect complaint("M1,,{each("9xxx", "x000", "000x", "0x")},,,,") == "accepted"
 }
 
@@ -41,6 +42,13 @@ test "a year needs a digit that can be read, and a whole one has to be possible"
   expect complaint("M1,,{lost},Rajab,,,") == "\"{lost}\" has no digit that can be read"
   late = each("9xx1", "91xx", "9x5x")
   expect complaint("M1,,{late},,,,") == "\"{late}\" isn't a year from 1 to 9000"
+}
+
+test "each choice of year has to be valid alone" {
+  expect entry("M1,,1039 or 4x,,,,").inscription.years == [digits("1039"), digits("4x")]
+  expect complaint("M1,,1039 or xx,,,,") == `"xx" has no digit that can be read`
+  expect complaint("M1,,9001 or 1039,,,,") == `"9001" isn't a year from 1 to 9000`
+  expect complaint("M1,,1039 or,,,,") == `"1039 or" isn't a year of one to four digits`
 }
 
 test "a month's name settles the calendar, and its number doesn't" {

@@ -339,3 +339,14 @@ test "a lost first digit may be the 1 before a zero that was left out" with scen
 
     """)
 }
+
+test "no zero is supplied for a year that another choice gives outright" with scenarios {
+  expect_report(["C,Reza Abbasi,139 or 1039,Ramadan,12,,"], """
+    C (Reza Abbasi, working 1587 to 1635): dated
+      fits       12 Ramadan 1039 AH / 25 April 1630 (±2 days)
+      dropped    12 Ramadan 139 AH (11 February 757): before the working years
+      dropped    12 Ramadan 1139 AH (3 May 1727) and later: after the working years
+      dropped    solar readings: the inscription names a lunar month or year
+
+    """)
+}

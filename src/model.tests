@@ -162,8 +162,9 @@ fn in_words(days: [Int]) -> Text {
 // Goes through the years that the row's digits stand for, from the earliest.
 fn add_years(edit lists: Lists, tables: Tables, row: Row, era: Str) {
   var early = List<Int>(), late = List<Int>(), outcomes = List<(Int, Outcome)>()
-  plain = Set.of(cases.years_ending_in(row.digits))
-  for year in plain.union(Set.of(cases.years_with_a_zero(row.digits))).keys().sorted() {
+  plain = Set.of(row.years.flat_map(digits => cases.years_ending_in(digits)))
+  with_a_zero = Set.of(row.years.flat_map(digits => cases.years_with_a_zero(digits)))
+  for year in plain.union(with_a_zero).keys().sorted() {
     // Counting off every day of 9,000 years would be too slow, so the distant ones are left out.
     begins = if era == "AH" { date_of(tables.lunar_new_years[year - 1]).year } else { year + 621 }
     if begins < row.from - 3 {

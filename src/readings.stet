@@ -9,7 +9,7 @@ import ./verdicts { Clues, Verdict, judge }
 import ./years { YearDigits }
 
 pub data Inscription {
-  year: YearDigits,
+  years: List<YearDigits>,  // The choices. A blank cell is one choice, with no places.
   part: Part = :whole_year,
   weekday: Weekday? = none,
   calendar: Calendar? = none,  // The inscription names it, or one of its months.
@@ -69,7 +69,7 @@ pub fn readings_of(
   claim are_in_order(result)
 
   clues = Clues { part: inscription.part, weekday: inscription.weekday, working: working.days() }
-  full_years = inscription.year.full_years()
+  full_years = years.full_years(inscription.years)
   lunar_readings = if inscription.calendar == :solar {
     []
   } else {
@@ -86,7 +86,7 @@ pub fn readings_of(
 }
 
 pub spec fn could_be(inscription: Inscription, calendar: Calendar, year: Year) -> Bool {
-  inscription.year.could_stand_for(year)
+  years.could_stand_for(inscription.years, year)
     and (inscription.calendar is none or inscription.calendar == calendar)
 }
 

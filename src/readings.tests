@@ -7,14 +7,14 @@ fn kept(inscription: Inscription, from: time.Year, to: time.Year) -> List<Text> 
 }
 
 test "the working years choose the century" {
-  inscription = Inscription { year: digits("45") }
+  inscription = Inscription { years: [digits("45")] }
   expect kept(inscription, 1610, 1640) == ["1045 AH"]
   expect kept(inscription, 1630, 1740) == ["1045 AH", "1145 AH"]
   expect kept(inscription, 1640, 1700).is_empty()
 }
 
 test "a weekday or a name chooses the calendar" {
-  new_year = Inscription { year: digits("10"), part: :day(1, 1) }
+  new_year = Inscription { years: [digits("10")], part: :day(1, 1) }
   expect kept(new_year, 1890, 1940) == ["1310 AH", "1310 SH"]
   expect kept(Inscription { ..new_year, weekday: :tuesday }, 1890, 1940) == ["1310 AH"]
   expect kept(Inscription { ..new_year, weekday: :sunday }, 1890, 1940) == ["1310 SH"]

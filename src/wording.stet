@@ -32,7 +32,9 @@ pub fn western_date(fit: Fit, inscription: Inscription, margin: Margin) -> Text 
 // What a cataloger should know about a reading that was kept.
 pub fn remarks(year: Year, fit: Fit, inscription: Inscription, working: Span) -> List<Text> {
   var notes = List<Text>()
-  if not inscription.year.could_end(year) { notes.push("a zero is supplied in the year") }
+  if not inscription.years.any(digits => digits.could_end(year)) {
+    notes.push("a zero is supplied in the year")
+  }
 
   quoted = if inscription.weekday is none { fit.reckoned } else { fit.possible }
   if fit.reckoned.is_one_day()

@@ -35,13 +35,26 @@ spec fn YearDigits.could_lack_a_zero_of(self, year: Year) -> Bool {
       or (ones == 0 and could_hold(second, hundreds) and could_hold(third, tens)))
 }
 
-pub spec fn YearDigits.could_stand_for(self, year: Year) -> Bool {
-  @could_end(year) or @could_lack_a_zero_of(year)
+// Every year that any of the choices could stand for, from the earliest.
+pub fn full_years(choices: [YearDigits]) -> List<Year> {
+  claim every year: Year { result.has(year) == could_stand_for(choices, year) }
+  claim every later in 0..result.size, earlier in 0..later { result[earlier] < result[later] }
+
+  var all = choices.flat_map(digits => digits.full_years())
+  all.sort()
+  all.dedup()
+  all
 }
 
-pub fn YearDigits.full_years(self) -> List<Year> {
-  claim every year: Year { result.has(year) == @could_stand_for(year) }
-  claim every later in 0..result.size, earlier in 0..later { result[earlier] < result[later] }
+pub spec fn could_stand_for(choices: [YearDigits], year: Year) -> Bool {
+  any digits in choices { digits.could_end(year) or digits.could_lack_a_zero_of(year) }
+}
+
+// These are in no order, and may repeat.
+fn YearDigits.full_years(self) -> List<Year> {
+  claim every year: Year {
+    result.has(year) == (@could_end(year) or @could_lack_a_zero_of(year))
+  }
 
   var all = years_like(@place(3), @place(2), @place(1), @place(0))
   if @places is [first, second, third] and could_hold(first, 1) {
@@ -50,8 +63,6 @@ pub fn YearDigits.full_years(self) -> List<Year> {
     all.append(years_like(1, second, third, 0))
   }
 
-  all.sort()
-  all.dedup()
   all
 }
 
