@@ -1,13 +1,13 @@
 // Sums up the readings of one inscription, as the report and the catalog give them.
 import ./calendars { Calendar, Calendars }
-import ./lunar { Margin }
+import ./inscriptions { Inscription, Version }
 import ./months { Year }
-import ./readings { Inscription, Reading, WorkingYears, are_in_order, could_be, readings_of }
+import ./readings { Reading, WorkingYears, are_in_order, could_be, readings_of, verdict_on }
 import ./runs { Run, have_one_reason, runs_of }
-import ./verdicts { Clues, Fit, could_mean, judge }
+import ./verdicts { Fit, could_mean }
 import ./wording
 
-pub data Kept { calendar: Calendar, year: Year, fit: Fit, catalog_date: Text, remarks: List<Text> }
+pub data Kept { version: Version, year: Year, fit: Fit, catalog_date: Text, remarks: List<Text> }
 
 // A line that says why some readings weren't kept.
 pub data Line { subject: Subject, text: Text }
@@ -42,67 +42,61 @@ pub fn Dating.status(self) -> Status {
 }
 
 spec fn Kept.reading(self) -> Reading {
-  Reading { calendar: @calendar, year: @year, verdict: :fits(@fit) }
+  Reading { version: @version, year: @year, verdict: :fits(@fit) }
 }
 
 spec fn Kept.differs_from(self, other: Kept) -> Bool {
-  @calendar != other.calendar or @year != other.year
+  @version != other.version or @year != other.year
 }
 
-spec fn Line.covers(self, calendar: Calendar, year: Int) -> Bool {
+spec fn Line.covers(self, version: Version, year: Int) -> Bool {
   match @subject {
-    :years(run) => run.covers(calendar, year)
-    :whole_calendar(other) => other == calendar
+    :years(run) => run.covers(version, year)
+    :whole_calendar(other) => other == version.calendar
   }
 }
 
 // Whether the reading is in the list that its verdict calls for.
 spec fn Dating.accounts_for(self, reading: Reading) -> Bool {
-  Reading { calendar, year, verdict } = reading
+  Reading { version, year, verdict } = reading
   match verdict {
     :fits(_) => any kept in @kept { kept.reading() == reading }
-    :unchecked(_) => any line in @unchecked { line.covers(calendar, year) }
-    else => any line in @dropped { line.covers(calendar, year) }
+    :unchecked(_) => any line in @unchecked { line.covers(version, year) }
+    else => any line in @dropped { line.covers(version, year) }
   }
 }
 
 pub fn date(inscription: Inscription, working: WorkingYears, calendars: Calendars) -> Dating {
-  spec clues = Clues {
-    part: inscription.part,
-    weekday: inscription.weekday,
-    working: working.days(),
-  }
-
   // The painting's true date, whichever it is, lies in the range of a reading that's kept.
-  claim every calendar: Calendar, year: Year, day: Int {
-    if could_be(inscription, calendar, year)
-        and calendars.place(calendar, year, inscription.part) is :on(reckoned)
-        and could_mean(reckoned, calendars.margin(calendar), inscription.weekday, day)
+  claim every version: Version, year: Year, day: Int {
+    if could_be(inscription, version, year)
+        and calendars.place(version.calendar, year, version.part) is :on(reckoned)
+        and could_mean(reckoned, calendars.margin(version.calendar), version.weekday, day)
         and working.days().has(day) {
       any kept in result.kept {
-        kept.calendar == calendar and kept.year == year and kept.fit.possible.has(day)
+        kept.version == version and kept.year == year and kept.fit.possible.has(day)
       }
     }
   }
 
   // Every year that the digits could stand for is kept, unchecked or dropped, as it was judged.
-  claim every calendar: Calendar, year: Year {
-    if could_be(inscription, calendar, year) {
-      verdict = judge(calendars, calendar, year, clues)
-      result.accounts_for(Reading { calendar, year, verdict })
+  claim every version: Version, year: Year {
+    if could_be(inscription, version, year) {
+      verdict = verdict_on(version, year, working.days(), calendars)
+      result.accounts_for(Reading { version, year, verdict })
     }
   }
 
   // A calendar that the inscription rules out has a line of its own, and no other does.
   claim every calendar: Calendar {
-    (inscription.calendar is some(named) and named != calendar)
+    (not inscription.allows(calendar))
       == any line in result.dropped { line.subject == :whole_calendar(calendar) }
   }
 
   // Only readings that fit are kept. They're listed from the earliest, and none of them twice.
   claim every kept in result.kept {
-    could_be(inscription, kept.calendar, kept.year)
-      and judge(calendars, kept.calendar, kept.year, clues) == :fits(kept.fit)
+    could_be(inscription, kept.version, kept.year)
+      and verdict_on(kept.version, kept.year, working.days(), calendars) == :fits(kept.fit)
   }
 
   claim every later in 0..result.kept.size, earlier in 0..later {
@@ -123,20 +117,20 @@ pub fn date(inscription: Inscription, working: WorkingYears, calendars: Calendar
   claim every line in result.unchecked + result.dropped {
     if line.subject is :years(run) {
       every end in [run.first, run.last] {
-        end.calendar == run.first.calendar
-          and could_be(inscription, end.calendar, end.year)
-          and end.verdict == judge(calendars, end.calendar, end.year, clues)
+        end.version == run.first.version
+          and could_be(inscription, end.version, end.year)
+          and end.verdict == verdict_on(end.version, end.year, working.days(), calendars)
       }
     }
   }
 
   // Its reason holds for every year that it covers, so it never covers one that's kept.
-  claim every line in result.unchecked + result.dropped, calendar: Calendar, year: Year {
+  claim every line in result.unchecked + result.dropped, version: Version, year: Year {
     if line.subject is :years(run)
-        and run.covers(calendar, year)
-        and could_be(inscription, calendar, year) {
-      verdict = judge(calendars, calendar, year, clues)
-      have_one_reason(run.first, Reading { calendar, year, verdict })
+        and run.covers(version, year)
+        and could_be(inscription, version, year) {
+      verdict = verdict_on(version, year, working.days(), calendars)
+      have_one_reason(run.first, Reading { version, year, verdict })
     }
   }
 
@@ -180,12 +174,13 @@ fn keep_all(
       all[earlier].differs_from(all[later])
     }
 
-    Reading { calendar, year, verdict } = reading
+    Reading { version, year, verdict } = reading
     :fits(fit) = verdict else continue
-    hijri = wording.hijri_date(calendar, year, inscription.part)
-    western = wording.western_date(fit, inscription, calendars.margin(calendar))
-    remarks = wording.remarks(year, fit, inscription, working.days())
-    all.push(Kept { calendar, year, fit, catalog_date: "{hijri} / {western}", remarks })
+    hijri = wording.hijri_date(version, year)
+    western = wording.western_date(fit, version, calendars.margin(version.calendar))
+    needs_zero = not inscription.years.any(digits => digits.could_end(year))
+    remarks = wording.remarks(fit, version, needs_zero, working.days())
+    all.push(Kept { version, year, fit, catalog_date: "{hijri} / {western}", remarks })
   }
 
   all.sort_by(kept => kept.fit.possible.first)
@@ -202,30 +197,30 @@ fn explain_all(runs: [Run], inscription: Inscription, calendars: Calendars) -> D
   claim every line in result.dropped {
     match line.subject {
       :years(run) => runs.has(run) and run.first.verdict is not :fits(_) | :unchecked(_)
-      :whole_calendar(other) => inscription.calendar is some(named) and named != other
+      :whole_calendar(other) => not inscription.allows(other)
     }
   }
 
   claim every calendar: Calendar {
-    if inscription.calendar is some(named) and named != calendar {
+    if not inscription.allows(calendar) {
       any line in result.dropped { line.subject == :whole_calendar(calendar) }
     }
   }
 
   var dating = Dating {}
   for run in runs {
-    margin = calendars.margin(run.first.calendar)
     match run.first.verdict {
       :fits(_) => {}
-      :unchecked(_) => dating.unchecked.push(line_for(run, inscription, margin))
+      :unchecked(_) => dating.unchecked.push(line_for(run, calendars))
       :outside_working_years(_, _) | :wrong_weekday(_) | :no_such_day(_) => {
-        dating.dropped.push(line_for(run, inscription, margin))
+        dating.dropped.push(line_for(run, calendars))
       }
     }
   }
 
-  if inscription.calendar is some(named) {
-    other: Calendar = if named is :lunar { :solar } else { :lunar }
+  for other in Calendar.all {
+    if inscription.allows(other) { continue }
+    named: Calendar = if other is :lunar { :solar } else { :lunar }
     dating.dropped.push(Line {
       subject: :whole_calendar(other),
       text: "{other.name} readings: the inscription names a {named.name} month or year",
@@ -243,6 +238,7 @@ spec fn Dating.explains(self, run: Run) -> Bool {
   }
 }
 
-fn line_for(run: Run, inscription: Inscription, margin: Margin) -> Line {
-  Line { subject: :years(run), text: wording.explain(run, inscription, margin) }
+fn line_for(run: Run, calendars: Calendars) -> Line {
+  margin = calendars.margin(run.first.version.calendar)
+  Line { subject: :years(run), text: wording.explain(run, margin) }
 }

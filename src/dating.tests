@@ -1,5 +1,6 @@
 import time
-import ./helpers { calendars_with_margin, digits }
+import ./helpers { calendars_with_margin, digits, on_day }
+import ./inscriptions { MonthChoice }
 
 fn dated(inscription: Inscription, from: time.Year, to: time.Year, margin: u8 = 2) -> Dating {
   date(inscription, WorkingYears { from, to }, calendars_with_margin(margin))
@@ -25,41 +26,46 @@ test "a shortened year alone" {
 }
 
 test "a weekday settles a day, and trims a month" {
-  day = dated(Inscription { ..ending(45), part: :day(9, 12), weekday: :wednesday }, 1600, 1650)
+  day = dated(Inscription { ..on_day("45", 9, 12), weekdays: [:wednesday] }, 1600, 1650)
   expect dates(day) == ["12 Ramadan 1045 AH / Wednesday 20 February 1636"]
   expect day.kept[0].remarks
     == ["reckoned as Tuesday 19 February 1636, and moved within the margin to match the weekday"]
-  expect dates(dated(Inscription { ..ending(45), part: :month(9), weekday: :friday }, 1600, 1650))
-    == ["Ramadan 1045 AH / a Friday from 8 February to 7 March 1636"]
+  expect dates(
+    dated(
+      Inscription { ..ending(45), months: [MonthChoice { month: 9 }], weekdays: [:friday] },
+      1600,
+      1650,
+    )
+  ) == ["Ramadan 1045 AH / a Friday from 8 February to 7 March 1636"]
 }
 
 test "a day that already has the weekday isn't said to have moved, however wide the margin" {
   tuesday =
-    dated(Inscription { ..ending(45), part: :day(9, 12), weekday: :tuesday }, 1600, 1650, margin: 7)
+    dated(Inscription { ..on_day("45", 9, 12), weekdays: [:tuesday] }, 1600, 1650, margin: 7)
   expect dates(tuesday) == ["12 Ramadan 1045 AH / a Tuesday from 12 to 26 February 1636"]
   expect tuesday.kept[0].remarks.is_empty()
 }
 
 test "a wrong weekday and a missing day are explained" {
-  friday = Inscription { ..ending(45), part: :day(9, 12), weekday: :friday }
+  friday = Inscription { ..on_day("45", 9, 12), weekdays: [:friday] }
   expect dated(friday, 1600, 1650).status() == :no_fit
   expect dated(friday, 1600, 1650).dropped[1].text
     == "12 Ramadan 1045 AH (19 February 1636): a Tuesday, with no Friday within the margin of 2 days"
   expect dated(friday, 1600, 1650, margin: 0).dropped[1].text
     == "12 Ramadan 1045 AH (19 February 1636): a Tuesday, not a Friday"
-  expect dated(Inscription { ..ending(45), part: :day(9, 31) }, 1600, 1650).dropped[1].text
+  expect dated(on_day("45", 9, 31), 1600, 1650).dropped[1].text
     == "31 Ramadan 1045 AH: that month has 30 days"
 }
 
 test "a solar day that no year has is dropped, and not left open" {
-  past_the_end = Inscription { ..ending(11), part: :day(12, 31), calendar: :solar }
+  past_the_end = Inscription { ..on_day("11", 12, 31), calendar: :solar }
   expect dated(past_the_end, 1920, 1940).status() == :no_fit
   expect dated(past_the_end, 1920, 1940).dropped[1].text
     == "31 Esfand 1311 SH: that month has at most 30 days"
 }
 
 test "a reading that only the margin saves says so" {
-  expect dated(Inscription { ..ending(45), part: :day(7, 23) }, 1600, 1635).kept[0].remarks
+  expect dated(on_day("45", 7, 23), 1600, 1635).kept[0].remarks
     == ["only the margin brings it within the working years"]
 }
 

@@ -5,10 +5,11 @@ import unicode
 import ./calendars { Calendar }
 import ./choices
 import ./days { Weekday }
-import ./months { DayOfMonth, Month, Part, max_year }
+import ./inscriptions { Inscription, MonthChoice }
+import ./months { DayOfMonth, max_year }
 import ./names
 import ./painters { Painters }
-import ./readings { Inscription, WorkingYears }
+import ./readings { WorkingYears }
 import ./sheet { BadRow, cell }
 import ./years { Place, YearDigits }
 
@@ -47,24 +48,28 @@ fn read_painter(name: Str, known: Painters) -> Painter? {
 
 fn read_inscription(row: csv.Reader) -> Inscription {
   year_choices = choices.split(cell(row, "year")).map(read_year)
-  (month, month_calendar) = read_month(cell(row, "month"))
-  part = part_of(month, read_day(cell(row, "day")))
-  weekday = read_weekday(cell(row, "weekday"))
-  named = read_calendar(cell(row, "calendar"))
+  month_choices = read_month(cell(row, "month"))
+  day_choices = read_day(cell(row, "day"))
+  if month_choices.is_empty() and not day_choices.is_empty() {
+    fail BadRow { message: "a day needs a month" }
+  }
 
-  if named is some(stated) and month_calendar is some(implied) and stated != implied {
+  weekdays = read_weekday(cell(row, "weekday"))
+  calendar = read_calendar(cell(row, "calendar"))
+  if calendar is some(stated) and not month_choices.all(choice => choice.holds_for(stated)) {
     fail bad(cell(row, "month"), "isn't a {stated.name} month")
   }
 
-  if year_choices.is_empty() and month is none and weekday is none {
+  if year_choices.is_empty() and month_choices.is_empty() and weekdays.is_empty() {
     fail BadRow { message: "there's no year, month or weekday" }
   }
 
   Inscription {
     years: if year_choices.is_empty() { [YearDigits { places: [] }] } else { year_choices },
-    part,
-    weekday,
-    calendar: named else month_calendar,
+    months: month_choices,
+    days: day_choices,
+    weekdays,
+    calendar,
   }
 }
 
@@ -91,32 +96,22 @@ fn places_in(text: Str) -> List<Place>? {
   places
 }
 
-// A name gives away the calendar, and a number doesn't.
-fn read_month(text: Str) -> (Month?, Calendar?) {
-  if text.is_empty() { return (none, none) }
-  if sheet.number(text) is some(number) and 1 <= number <= 12 { return (number, none) }
+fn read_month(text: Str) -> List<MonthChoice> {
+  if text.is_empty() { return [] }
+  if sheet.number(text) is some(month) and 1 <= month <= 12 { return [MonthChoice { month }] }
   (calendar, month) = names.month_named(text) else fail bad(text, "isn't a month")
-  (month, calendar)
+  [MonthChoice { month, calendar }]
 }
 
-fn read_day(text: Str) -> DayOfMonth? {
-  if text.is_empty() { return none }
-  if sheet.number(text) is some(number) and 1 <= number <= 32 { return number }
+fn read_day(text: Str) -> List<DayOfMonth> {
+  if text.is_empty() { return [] }
+  if sheet.number(text) is some(number) and 1 <= number <= 32 { return [number] }
   fail bad(text, "isn't a day of a month")
 }
 
-fn part_of(month: Month?, day: DayOfMonth?) -> Part {
-  match (month, day) {
-    (none, none) => :whole_year
-    (some(named), none) => :month(named)
-    (some(named), some(number)) => :day(named, number)
-    (none, some(_)) => fail BadRow { message: "a day needs a month" }
-  }
-}
-
-fn read_weekday(text: Str) -> Weekday? {
-  if text.is_empty() { return none }
-  names.weekday_named(text) else fail bad(text, "isn't a weekday")
+fn read_weekday(text: Str) -> List<Weekday> {
+  if text.is_empty() { return [] }
+  [names.weekday_named(text) else fail bad(text, "isn't a weekday")]
 }
 
 fn read_calendar(text: Str) -> Calendar? {

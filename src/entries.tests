@@ -1,4 +1,5 @@
 import ./helpers { digits }
+import ./months { Month }
 import ./painters
 
 fn entry(row: Str) -> Entry {
@@ -11,14 +12,21 @@ fn complaint(row: Str) -> Text {
   "accepted"
 }
 
+fn calendars_of(row: Str) -> List<Calendar> {
+  entry(row).inscription.versions().map(version => version.calendar)
+}
+
+fn lunar(month: Month) -> MonthChoice { MonthChoice { month, calendar: :lunar } }
+
 test "a full row" {
   expect entry("M1,reza,۱۰۴۵,رمضان,١٢,جمعه,Lunar") == Entry {
     id: "M1",
     painter: Painter { name: "reza", working: WorkingYears { from: 1587, to: 1635 } },
     inscription: Inscription {
       years: [digits("1045")],
-      part: :day(9, 12),
-      weekday: :friday,
+      months: [lunar(9)],
+      days: [12],
+      weekdays: [:friday],
       calendar: :lunar,
     },
   }
@@ -52,14 +60,14 @@ test "each choice of year has to be valid alone" {
 }
 
 test "a month's name settles the calendar, and its number doesn't" {
-  expect entry("M1,,45,Mehr,,,").inscription.calendar == :solar
-  expect entry("M1,,45,7,,,").inscription.calendar is none
-  expect entry("M1,,45,7,,,solar").inscription.calendar == :solar
+  expect calendars_of("M1,,45,Mehr,,,") == [:solar]
+  expect calendars_of("M1,,45,7,,,") == [:lunar, :solar]
+  expect calendars_of("M1,,45,7,,,solar") == [:solar]
 }
 
 test "the digit in a month's name may be Persian or Arabic, like any other" {
-  expect entry("M1,,45,Rabi {each("2", "۲", "٢")},,,").inscription.part == :month(4)
-  expect entry("M1,,45,Jumada {each("1", "۱", "١")},,,").inscription.part == :month(5)
+  expect entry("M1,,45,Rabi {each("2", "۲", "٢")},,,").inscription.months == [lunar(4)]
+  expect entry("M1,,45,Jumada {each("1", "۱", "١")},,,").inscription.months == [lunar(5)]
 }
 
 test "what can't be read is refused" {

@@ -2,7 +2,9 @@
 import time
 import ./calendars { Calendars }
 import ./days { Day, Span }
+import ./inscriptions { Inscription, MonthChoice }
 import ./lunar { Lunar, Margin, Rules }
+import ./months { DayOfMonth, Month }
 import ./solar { Solar, SolarMonths }
 import ./years { YearDigits }
 
@@ -15,6 +17,10 @@ pub fn span(first: Str, last: Str) -> Span { Span { first: day(first), last: day
 // Any character but a digit is a lost one.
 pub fn digits(written: Str) -> YearDigits {
   YearDigits { places: written.bytes.map(c => if c.is_digit() { Int(c - '0') } else { none }) }
+}
+
+pub fn on_day(year: Str, month: Month, day_of_month: DayOfMonth) -> Inscription {
+  Inscription { years: [digits(year)], months: [MonthChoice { month }], days: [day_of_month] }
 }
 
 // The commonest leap pattern.

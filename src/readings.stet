@@ -1,19 +1,13 @@
 // Lists every reading of an inscription, each with its verdict.
 import time
 import ./calendars { Calendar, Calendars }
-import ./days { Span, Weekday }
+import ./days { Span }
+import ./inscriptions { Inscription, Version }
 import ./lunar
-import ./months { Part, Year }
+import ./months { Year }
 import ./solar
 import ./verdicts { Clues, Verdict, judge }
-import ./years { YearDigits }
-
-pub data Inscription {
-  years: List<YearDigits>,  // The choices. A blank cell is one choice, with no places.
-  part: Part = :whole_year,
-  weekday: Weekday? = none,
-  calendar: Calendar? = none,  // The inscription names it, or one of its months.
-}
+import ./years
 
 // The Western year in which both calendars begin.
 pub const hijra_year = 622
@@ -31,17 +25,14 @@ pub fn WorkingYears.days(self) -> Span {
   }
 }
 
-pub data Reading { calendar: Calendar, year: Year, verdict: Verdict }
+pub data Reading { version: Version, year: Year, verdict: Verdict }
 
-// The lunar readings come first and then the solar ones, each from the earliest and none twice.
+// The readings of each version are listed from the earliest, and none twice.
 pub spec fn are_in_order(readings: [Reading]) -> Bool {
   every later in 0..readings.size, earlier in 0..later {
-    precedes(readings[earlier], readings[later])
+    readings[earlier].version != readings[later].version
+      or readings[earlier].year < readings[later].year
   }
-}
-
-pub spec fn precedes(a: Reading, b: Reading) -> Bool {
-  if a.calendar == b.calendar { a.year < b.year } else { a.calendar is :lunar }
 }
 
 pub fn readings_of(
@@ -49,57 +40,57 @@ pub fn readings_of(
   working: WorkingYears,
   calendars: Calendars,
 ) -> List<Reading> {
-  // Every year that the digits could stand for is listed, in each calendar that may be meant.
-  claim every calendar: Calendar, year: Year {
-    if could_be(inscription, calendar, year) {
-      any reading in result { reading.calendar == calendar and reading.year == year }
+  // Every year that the digits could stand for is listed, in each version that may be meant.
+  claim every version: Version, year: Year {
+    if could_be(inscription, version, year) {
+      any reading in result { reading.version == version and reading.year == year }
     }
   }
 
-  // Nothing else is, and each is judged by this inscription and these working years.
+  // Nothing else is, and each is judged by its own version and these working years.
   claim every reading in result {
-    could_be(inscription, reading.calendar, reading.year)
-      and reading.verdict == judge(calendars, reading.calendar, reading.year, Clues {
-        part: inscription.part,
-        weekday: inscription.weekday,
-        working: working.days(),
-      })
+    could_be(inscription, reading.version, reading.year)
+      and reading.verdict == verdict_on(reading.version, reading.year, working.days(), calendars)
   }
 
   claim are_in_order(result)
 
-  clues = Clues { part: inscription.part, weekday: inscription.weekday, working: working.days() }
   full_years = years.full_years(inscription.years)
-  lunar_readings = if inscription.calendar == :solar {
-    []
-  } else {
-    judge_each(calendars, :lunar, full_years, clues)
+  working_days = working.days()
+  var readings = List<Reading>()
+  for version in inscription.versions() {
+    readings.append(judge_each(version, full_years, working_days, calendars))
   }
 
-  solar_readings = if inscription.calendar == :lunar {
-    []
-  } else {
-    judge_each(calendars, :solar, full_years, clues)
-  }
-
-  lunar_readings + solar_readings
+  readings
 }
 
-pub spec fn could_be(inscription: Inscription, calendar: Calendar, year: Year) -> Bool {
-  years.could_stand_for(inscription.years, year)
-    and (inscription.calendar is none or inscription.calendar == calendar)
+pub spec fn could_be(inscription: Inscription, version: Version, year: Year) -> Bool {
+  years.could_stand_for(inscription.years, year) and inscription.could_say(version)
+}
+
+// A reading's verdict doesn't depend on what other choices its row has.
+pub spec fn verdict_on(
+  version: Version,
+  year: Year,
+  working: Span,
+  calendars: Calendars,
+) -> Verdict {
+  Version { calendar, part, weekday } = version
+  judge(calendars, calendar, year, Clues { part, weekday, working })
 }
 
 fn judge_each(
-  calendars: Calendars,
-  calendar: Calendar,
+  version: Version,
   full_years: [Year],
-  clues: Clues,
+  working: Span,
+  calendars: Calendars,
 ) -> List<Reading> {
+  clues = Clues { part: version.part, weekday: version.weekday, working }
   full_years.map(year => Reading {
-    calendar,
+    version,
     year,
-    verdict: judge(calendars, calendar, year, clues),
+    verdict: judge(calendars, version.calendar, year, clues),
   })
 }
 

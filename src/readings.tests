@@ -1,9 +1,9 @@
-import ./helpers { calendars_with_margin, digits }
+import ./helpers { calendars_with_margin, digits, on_day }
 
 fn kept(inscription: Inscription, from: time.Year, to: time.Year) -> List<Text> {
   readings_of(inscription, WorkingYears { from, to }, calendars_with_margin(1))
     .filter(reading => reading.verdict is :fits(_))
-    .map(reading => "{reading.year} {reading.calendar.era}")
+    .map(reading => "{reading.year} {reading.version.calendar.era}")
 }
 
 test "the working years choose the century" {
@@ -14,10 +14,10 @@ test "the working years choose the century" {
 }
 
 test "a weekday or a name chooses the calendar" {
-  new_year = Inscription { years: [digits("10")], part: :day(1, 1) }
+  new_year = on_day("10", 1, 1)
   expect kept(new_year, 1890, 1940) == ["1310 AH", "1310 SH"]
-  expect kept(Inscription { ..new_year, weekday: :tuesday }, 1890, 1940) == ["1310 AH"]
-  expect kept(Inscription { ..new_year, weekday: :sunday }, 1890, 1940) == ["1310 SH"]
+  expect kept(Inscription { ..new_year, weekdays: [:tuesday] }, 1890, 1940) == ["1310 AH"]
+  expect kept(Inscription { ..new_year, weekdays: [:sunday] }, 1890, 1940) == ["1310 SH"]
   expect kept(Inscription { ..new_year, calendar: :lunar }, 1890, 1940) == ["1310 AH"]
   expect kept(Inscription { ..new_year, calendar: :solar }, 1890, 1940) == ["1310 SH"]
 }

@@ -1,15 +1,15 @@
 // Puts one reading into words.
-import ./calendars { Calendar }
 import ./days { Span, weekday_of }
+import ./inscriptions { Version }
 import ./lunar { Margin }
-import ./months { Part, Placement, Year }
+import ./months { Placement, Year }
 import ./names
-import ./readings { Inscription }
 import ./runs { Run }
 import ./verdicts { Fit }
 
 // As in "12 Ramadan 1045 AH".
-pub fn hijri_date(calendar: Calendar, year: Year, part: Part) -> Text {
+pub fn hijri_date(version: Version, year: Year) -> Text {
+  Version { calendar, part, .. } = version
   match part {
     :whole_year => "{year} {calendar.era}"
     :month(month) => "{names.month_title(calendar, month)} {year} {calendar.era}"
@@ -19,8 +19,8 @@ pub fn hijri_date(calendar: Calendar, year: Year, part: Part) -> Text {
 
 // A weekday uses up the margin, by settling which days are meant. Without one, the catalog gives
 // the reckoned range with the margin beside it.
-pub fn western_date(fit: Fit, inscription: Inscription, margin: Margin) -> Text {
-  if inscription.weekday is some(weekday) {
+pub fn western_date(fit: Fit, version: Version, margin: Margin) -> Text {
+  if version.weekday is some(weekday) {
     lead = if fit.possible.is_one_day() { "{weekday.title}" } else { "a {weekday.title} from" }
     return "{lead} {fit.possible.in_words()}"
   }
@@ -30,15 +30,13 @@ pub fn western_date(fit: Fit, inscription: Inscription, margin: Margin) -> Text 
 }
 
 // What a cataloger should know about a reading that was kept.
-pub fn remarks(year: Year, fit: Fit, inscription: Inscription, working: Span) -> List<Text> {
+pub fn remarks(fit: Fit, version: Version, needs_zero: Bool, working: Span) -> List<Text> {
   var notes = List<Text>()
-  if not inscription.years.any(digits => digits.could_end(year)) {
-    notes.push("a zero is supplied in the year")
-  }
+  if needs_zero { notes.push("a zero is supplied in the year") }
 
-  quoted = if inscription.weekday is none { fit.reckoned } else { fit.possible }
+  quoted = if version.weekday is none { fit.reckoned } else { fit.possible }
   if fit.reckoned.is_one_day()
-      and inscription.weekday is some(named)
+      and version.weekday is some(named)
       and named != weekday_of(fit.reckoned.first) {
     reckoned = "{weekday_of(fit.reckoned.first).title} {fit.reckoned.in_words()}"
     notes.push("reckoned as {reckoned}, and moved within the margin to match the weekday")
@@ -53,11 +51,11 @@ pub fn remarks(year: Year, fit: Fit, inscription: Inscription, working: Span) ->
   notes
 }
 
-// Says why a run of neighboring readings wasn't kept. They share their calendar and their reason.
-pub fn explain(run: Run, inscription: Inscription, margin: Margin) -> Text {
+// Says why a run of neighboring readings wasn't kept. They share their version and their reason.
+pub fn explain(run: Run, margin: Margin) -> Text {
   Run { first, last, count } = run
-  date = hijri_date(first.calendar, first.year, inscription.part)
-  last_date = hijri_date(last.calendar, last.year, inscription.part)
+  date = hijri_date(first.version, first.year)
+  last_date = hijri_date(last.version, last.year)
 
   match last.verdict {
     :fits(_) => panic("a reading that fits needs no explanation")
@@ -76,7 +74,7 @@ pub fn explain(run: Run, inscription: Inscription, margin: Margin) -> Text {
     :no_such_day(:exactly(length)) => "{date}: that month has {length} days"
     :no_such_day(:at_most(length)) => "{date}: that month has at most {length} days"
     :wrong_weekday(reckoned) => {
-      wanted = (inscription.weekday else panic("only an inscribed weekday can be wrong")).title
+      wanted = (last.version.weekday else panic("only an inscribed weekday can be wrong")).title
       found = "{date} ({reckoned.in_words()}): a {weekday_of(reckoned.first).title}"
       if margin == 0 { return "{found}, not a {wanted}" }
       "{found}, with no {wanted} within the margin of {count_days(margin)}"
