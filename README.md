@@ -40,7 +40,7 @@ The files in example/ are samples, so check their tables before you rely on them
 | weekday | A name such as `Friday`, `Jomeh` or `جمعه`. |
 | calendar | `lunar` or `solar`, if the inscription says which. |
 
-The year may hold two to four choices, joined by `or` (in any case) or `یا`, with a space on each side, as in `1035 or 1025`. Each has to be valid alone. A repeated one adds nothing, and their order makes no difference.
+The year, month, day and weekday may each hold two to four choices, joined by `or` (in any case) or `یا`, with a space on each side, as in `Rajab or Shaban`. Each has to be valid alone. A repeated one adds nothing, and their order makes no difference. A month's name holds for its own calendar only, and a number for both, so `Rajab or Mehr` is never read as Mehr AH. Every combination is a reading, and the row still gets one answer from all of them together.
 
 Scribes leave out the dot that is zero. So a year of three places that begins with 1 may also be a whole year with one zero left out, anywhere after that 1: `139` stands for 1039, 1309 and 1390, as well as 139, 1139 and so on. A lost first digit may be that 1, so `x39` may be 1309. The report remarks on a year that's only reached in this way. No other year gets a zero, and none gets two, so `239` is never 2039, and `15` is never 105 or 1005.
 

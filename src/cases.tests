@@ -13,18 +13,24 @@ pub data Tables {
   solar_new_years: Map<Int, Int>,
 }
 
-// What isn't inscribed is blank or 0.
+// A month as it's written. The calendar is blank unless it's written as a name.
+pub data MonthText { text: Text, calendar: Text, number: Int }
+
+pub fn MonthText.stands_for(self, calendar: Str, month: Int) -> Bool {
+  @number == month and (@calendar == "" or @calendar == calendar)
+}
+
+// Each list has a cell's choices. What isn't inscribed is one choice, which is blank or 0.
 pub data Row {
   painter: Text,
   from: Int,
   to: Int,
   working_cells: Text,  // How `from` and `to` are written in the painters' file.
   years: List<Text>,
-  month: Int,
-  day: Int,
-  weekday: Text,
+  months: List<MonthText>,
+  days: List<Int>,
+  weekdays: List<Text>,
   calendar: Text,
-  is_month_named: Bool,  // The month's name gives the calendar, whose own column is blank.
 }
 
 pub data Case { tables: Tables, rows: List<Row> }
@@ -212,6 +218,29 @@ fn some_years(edit rng: Rng, year: Int, least_read: Int) -> List<Text> {
   years
 }
 
+// The number, and perhaps others, which are mostly its neighbors. A blank cell, or 0, has no
+// others.
+fn some_numbers(edit rng: Rng, number: Int, highest: Int) -> List<Int> {
+  var numbers: List<Int> = [number]
+  if number == 0 { return numbers }
+  for _ in 1..some_choice_count(edit rng) {
+    step = pick(edit rng, [-1, 1, rng.below(highest)])
+    numbers.push((number - 1 + step).floor_mod(highest) + 1)
+  }
+
+  rng.shuffle(edit numbers)
+  numbers
+}
+
+// Writes the month as a number, or as a name that doesn't contradict the calendar column.
+fn some_month(edit rng: Rng, number: Int, column: Str) -> MonthText {
+  if number == 0 { return MonthText { text: "", calendar: "", number } }
+  if rng.below(2) == 0 { return MonthText { text: "{number}", calendar: "", number } }
+  calendar = if column == "" { ["lunar", "solar"][rng.below(2)] } else { column }
+  text = month_titles(if calendar == "lunar" { "AH" } else { "SH" })[number - 1]
+  MonthText { text, calendar, number }
+}
+
 // Most rows name a date at an edge: of a month, a year, the solar table or the working years.
 fn some_row(edit rng: Rng, tables: Tables, start: Int, painter: Str, this_year: Int) -> Row {
   from = max(622, start - 2 + rng.below(12))
@@ -233,18 +262,18 @@ fn some_row(edit rng: Rng, tables: Tables, start: Int, painter: Str, this_year: 
   is_unknown = rng.below(10) == 0
   years = some_years(edit rng, year, if is_unknown { 2 } else { 0 })
   has_weekday = rng.below(2) == 0 or (years == [""] and month == 0)
-  calendar = ["", "", "lunar", "solar"][rng.below(4)]
+  calendar = ["", "", "", "", "lunar", "solar"][rng.below(6)]
   Row {
     painter: if is_unknown { "" } else { painter },
     from: if is_unknown { 622 } else { from },
     to: if is_unknown { this_year } else { to },
     working_cells: "{some_spelling(edit rng, from)},{some_spelling(edit rng, to)}",
     years,
-    month,
-    day: if month == 0 { 0 } else { day },
-    weekday: if has_weekday { weekday_titles[rng.below(7)] } else { "" },
+    months: some_numbers(edit rng, month, 12).map(number => some_month(edit rng, number, calendar)),
+    days: some_numbers(edit rng, if month == 0 { 0 } else { day }, 32),
+    weekdays: some_numbers(edit rng, if has_weekday { 1 + rng.below(7) } else { 0 }, 7)
+      .map(number => if number == 0 { "" } else { copy weekday_titles[number - 1] }),
     calendar,
-    is_month_named: month != 0 and calendar != "" and rng.below(2) == 0,
   }
 }
 
@@ -304,14 +333,10 @@ fn cell(choices: [Text]) -> Text {
 pub fn inscriptions_csv(rows: [Row]) -> Text {
   var text = "id,painter,year,month,day,weekday,calendar\n"
   for index, row in rows {
-    var month = if row.month == 0 { "" } else { "{row.month}" }, calendar = row.calendar
-    if row.is_month_named {
-      month = month_titles(if calendar == "lunar" { "AH" } else { "SH" })[row.month - 1]
-      calendar = ""
-    }
-
-    day = if row.day == 0 { "" } else { "{row.day}" }
-    text.add("M{index},{row.painter},{cell(row.years)},{month},{day},{row.weekday},{calendar}\n")
+    months = row.months.map(month => month.text)
+    days = row.days.map(day => if day == 0 { "" } else { "{day}" })
+    cells = [row.years, months, days, row.weekdays].map(choices => cell(choices))
+    text.add("M{index},{row.painter},{cells.join(",")},{row.calendar}\n")
   }
 
   text

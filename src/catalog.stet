@@ -1,7 +1,7 @@
 // The catalog as CSV, with one row for each inscription.
 import csv
 import time
-import ./dating { Dating, Kept }
+import ./dating { Dating, Kept, distinct_texts }
 import ./days { Day }
 import ./entries { Entry }
 
@@ -35,8 +35,8 @@ fn cells_of(entry: Entry, dating: Dating) -> List<Text> {
     dating.kept.map(kept => kept.catalog_date).join(" or "),
     iso_date(dating.kept.map(kept => kept.fit.possible.first).min()),
     iso_date(dating.kept.map(kept => kept.fit.possible.last).max()),
-    dating.unchecked.map(reason => reason.text).join("; "),
-    dating.dropped.map(reason => reason.text).join("; "),
+    distinct_texts(dating.unchecked).join("; "),
+    distinct_texts(dating.dropped).join("; "),
   ]
 }
 

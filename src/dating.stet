@@ -2,7 +2,7 @@
 import ./calendars { Calendar, Calendars }
 import ./inscriptions { Inscription, Version }
 import ./months { Year }
-import ./readings { Reading, WorkingYears, are_in_order, could_be, readings_of, verdict_on }
+import ./readings { Reading, WorkingYears, are_in_order, could_be, rank, readings_of, verdict_on }
 import ./runs { Run, have_one_reason, runs_of }
 import ./verdicts { Fit, could_mean }
 import ./wording
@@ -12,6 +12,16 @@ pub data Kept { version: Version, year: Year, fit: Fit, catalog_date: Text, rema
 // A line that says why some readings weren't kept.
 pub data Line { subject: Subject, text: Text }
 pub type Subject = years(Run) | whole_calendar(Calendar)
+
+// Two weekdays often fail in the same words, which are then only given the first time.
+pub fn distinct_texts(lines: [Line]) -> List<Text> {
+  claim every line in lines { result.has(line.text) }
+  claim every later in 0..result.size, earlier in 0..later { result[earlier] != result[later] }
+
+  var texts = Set<Text>()
+  for line in lines { texts.add(line.text) }
+  texts.keys()
+}
 
 pub data Dating { kept: List<Kept> = [], unchecked: List<Line> = [], dropped: List<Line> = [] }
 
@@ -135,7 +145,9 @@ pub fn date(inscription: Inscription, working: WorkingYears, calendars: Calendar
   }
 
   readings = readings_of(inscription, working, calendars)
-  var dating = explain_all(runs_of(readings), inscription, calendars)
+  var all_runs = runs_of(readings)
+  all_runs.sort_by(run => rank(run.first.version, run.first.year))
+  var dating = explain_all(all_runs, inscription, calendars)
   dating.kept = keep_all(readings, inscription, working, calendars)
   dating
 }
@@ -183,7 +195,7 @@ fn keep_all(
     all.push(Kept { version, year, fit, catalog_date: "{hijri} / {western}", remarks })
   }
 
-  all.sort_by(kept => kept.fit.possible.first)
+  all.sort_by(kept => (kept.fit.possible.first, rank(kept.version, kept.year)))
   all
 }
 

@@ -97,3 +97,17 @@ test "a supplied zero is the first remark, unless a lost digit could be that zer
   expect dated(Inscription { years: [digits("x45")] }, 1587, 1635).kept[0].remarks
     == ["partly outside the working years"]
 }
+
+test "of two readings that begin on one day, the earlier Hijri date is first" {
+  year_end = Inscription {
+    years: [digits("1040"), digits("1039")],
+    months: [MonthChoice { month: 1 }, MonthChoice { month: 12 }],
+    days: [1, 30],
+    calendar: :lunar,
+  }
+
+  expect dates(dated(year_end, 1630, 1630))[1..3] == [
+    "30 Dhu al-Hijja 1039 AH / 10 August 1630 (±2 days)",
+    "1 Muharram 1040 AH / 10 August 1630 (±2 days)",
+  ]
+}

@@ -48,16 +48,19 @@ fn read_painter(name: Str, known: Painters) -> Painter? {
 
 fn read_inscription(row: csv.Reader) -> Inscription {
   year_choices = choices.split(cell(row, "year")).map(read_year)
-  month_choices = read_month(cell(row, "month"))
-  day_choices = read_day(cell(row, "day"))
+  month_texts = choices.split(cell(row, "month"))
+  month_choices = month_texts.map(read_month)
+  day_choices = choices.split(cell(row, "day")).map(read_day)
   if month_choices.is_empty() and not day_choices.is_empty() {
     fail BadRow { message: "a day needs a month" }
   }
 
-  weekdays = read_weekday(cell(row, "weekday"))
+  weekdays = choices.split(cell(row, "weekday")).map(read_weekday)
   calendar = read_calendar(cell(row, "calendar"))
-  if calendar is some(stated) and not month_choices.all(choice => choice.holds_for(stated)) {
-    fail bad(cell(row, "month"), "isn't a {stated.name} month")
+  if calendar is some(stated) {
+    for text in month_texts {
+      if not read_month(text).holds_for(stated) { fail bad(text, "isn't a {stated.name} month") }
+    }
   }
 
   if year_choices.is_empty() and month_choices.is_empty() and weekdays.is_empty() {
@@ -96,22 +99,19 @@ fn places_in(text: Str) -> List<Place>? {
   places
 }
 
-fn read_month(text: Str) -> List<MonthChoice> {
-  if text.is_empty() { return [] }
-  if sheet.number(text) is some(month) and 1 <= month <= 12 { return [MonthChoice { month }] }
+fn read_month(text: Str) -> MonthChoice {
+  if sheet.number(text) is some(month) and 1 <= month <= 12 { return MonthChoice { month } }
   (calendar, month) = names.month_named(text) else fail bad(text, "isn't a month")
-  [MonthChoice { month, calendar }]
+  MonthChoice { month, calendar }
 }
 
-fn read_day(text: Str) -> List<DayOfMonth> {
-  if text.is_empty() { return [] }
-  if sheet.number(text) is some(number) and 1 <= number <= 32 { return [number] }
+fn read_day(text: Str) -> DayOfMonth {
+  if sheet.number(text) is some(number) and 1 <= number <= 32 { return number }
   fail bad(text, "isn't a day of a month")
 }
 
-fn read_weekday(text: Str) -> List<Weekday> {
-  if text.is_empty() { return [] }
-  [names.weekday_named(text) else fail bad(text, "isn't a weekday")]
+fn read_weekday(text: Str) -> Weekday {
+  names.weekday_named(text) else fail bad(text, "isn't a weekday")
 }
 
 fn read_calendar(text: Str) -> Calendar? {

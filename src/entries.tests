@@ -59,6 +59,16 @@ test "each choice of year has to be valid alone" {
   expect complaint("M1,,1039 or,,,,") == `"1039 or" isn't a year of one to four digits`
 }
 
+test "each choice of month, day and weekday has to be valid alone" {
+  expect complaint("M1,,45,Rajab or 13,,,") == `"13" isn't a month`
+  expect complaint("M1,,45,7,0 or 1,,") == `"0" isn't a day of a month`
+  expect complaint("M1,,45,7,1x,,") == `"1x" isn't a day of a month`
+  expect complaint("M1,,45,,1 or 2,,") == "a day needs a month"
+  expect complaint("M1,,45,,,Friday or Monday?,") == `"Monday?" isn't a weekday`
+  expect complaint("M1,,45,Rajab or 7,,,solar") == `"Rajab" isn't a solar month`
+  expect complaint("M1,,45,,,,lunar or solar") == `"lunar or solar" isn't lunar or solar`
+}
+
 test "a month's name settles the calendar, and its number doesn't" {
   expect calendars_of("M1,,45,Mehr,,,") == [:solar]
   expect calendars_of("M1,,45,7,,,") == [:lunar, :solar]

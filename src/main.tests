@@ -350,3 +350,46 @@ test "no zero is supplied for a year that another choice gives outright" with sc
 
     """)
 }
+
+test "a month's name holds for its own calendar, and its number for both" with scenarios {
+  expect_report(["B,Workshop,1310,Mehr or Rajab,,,", "C,Workshop,1310,7 یا Rajab,,,"], """
+    B (Workshop, working 1885 to 1945): ambiguous
+      fits       Rajab 1310 AH / 19 January to 17 February 1893 (±2 days)
+      fits       Mehr 1310 SH / 24 September to 23 October 1931
+
+    C (Workshop, working 1885 to 1945): ambiguous
+      fits       Rajab 1310 AH / 19 January to 17 February 1893 (±2 days)
+      fits       Mehr 1310 SH / 24 September to 23 October 1931
+
+    """)
+}
+
+test "days and weekdays combine, and no line is given twice" with scenarios {
+  expect_report(["A,Reza Abbasi,39,Ramadan,13 or 12,Friday OR Monday,"], """
+    A (Reza Abbasi, working 1587 to 1635): ambiguous
+      fits       12 Ramadan 1039 AH / Friday 26 April 1630
+                 reckoned as Thursday 25 April 1630, and moved within the margin to match the weekday
+      fits       13 Ramadan 1039 AH / Friday 26 April 1630
+      dropped    12 Ramadan 939 AH (17 April 1533) and earlier: before the working years
+      dropped    13 Ramadan 939 AH (18 April 1533) and earlier: before the working years
+      dropped    12 Ramadan 1039 AH (25 April 1630): a Thursday, with no Monday within the margin of 2 days
+      dropped    13 Ramadan 1039 AH (26 April 1630): a Friday, with no Monday within the margin of 2 days
+      dropped    12 Ramadan 1139 AH (3 May 1727) and later: after the working years
+      dropped    13 Ramadan 1139 AH (4 May 1727) and later: after the working years
+      dropped    solar readings: the inscription names a lunar month or year
+
+    """)
+}
+
+test "any name that contradicts the calendar column is a mistake" with scenarios {
+  with_worn_rows(["A,Reza Abbasi,104x,,,,", "B,Reza Abbasi,1039,Rajab or Mehr,,,lunar"], () => {
+    expect_refusal(`in.csv:3: "Mehr" isn't a lunar month`)
+  })
+}
+
+test "four choices are allowed, and a fifth is a mistake" with scenarios {
+  four = "Reza Abbasi,1039,Rajab,1 or 2 or 3 or 4"
+  with_worn_rows(["A,{four},,", "B,{four} or 5,,"], () => {
+    expect_refusal(`in.csv:3: "1 or 2 or 3 or 4 or 5" has more than 4 choices`)
+  })
+}

@@ -3,6 +3,9 @@
 import time
 import ./cases { Case, Row, Tables, date_of, month_titles, weekday_titles }
 
+// A row with just one of its months, days and weekdays. What isn't inscribed is blank or 0.
+data Single { from: Int, to: Int, month: Int, day: Int, weekday: Text }
+
 // What becomes of one year of one calendar. All but `early` and `late` hold a whole line's text.
 type Outcome =
   | fits(Fit)
@@ -13,10 +16,18 @@ type Outcome =
   | unfinished(Text)
 
 data Fit { text: Text, remarks: List<Text>, first: Int, last: Int }
+
+// Each item goes with the first year that it covers.
+data Found {
+  fits: List<(Int, Fit)> = [],
+  unchecked: List<(Int, Text)> = [],
+  dropped: List<(Int, Text)> = [],
+}
+
 data Lists { fits: List<Fit> = [], unchecked: List<Text> = [], dropped: List<Text> = [] }
 
 // The days of a year that the row names.
-fn named_days(row: Row, new_year: Int, lengths: [Int], is_leap: Bool) -> List<Int> {
+fn named_days(row: Single, new_year: Int, lengths: [Int], is_leap: Bool) -> List<Int> {
   cases.days_of_year(new_year, lengths, is_leap)
     .filter(
       each_day => (row.month == 0 or row.month == each_day.month)
@@ -25,17 +36,17 @@ fn named_days(row: Row, new_year: Int, lengths: [Int], is_leap: Bool) -> List<In
     .map(each_day => each_day.number)
 }
 
-fn month_length(row: Row, lengths: [Int], is_leap: Bool) -> Int {
-  named_days(Row { ..row, day: 0 }, 0, lengths, is_leap).size
+fn month_length(row: Single, lengths: [Int], is_leap: Bool) -> Int {
+  named_days(Single { ..row, day: 0 }, 0, lengths, is_leap).size
 }
 
-fn lunar_outcome(tables: Tables, row: Row, year: Int) -> Outcome {
+fn lunar_outcome(tables: Tables, row: Single, year: Int) -> Outcome {
   new_year = tables.lunar_new_years[year - 1]
   next_new_year = tables.lunar_new_years[year]
   is_leap = next_new_year - new_year == 355
   var days = named_days(row, new_year, tables.lunar_lengths, is_leap)
   if days.is_empty() and row.day == 30 and tables.margin > 0 {
-    days = named_days(Row { ..row, day: 29 }, new_year, tables.lunar_lengths, is_leap)
+    days = named_days(Single { ..row, day: 29 }, new_year, tables.lunar_lengths, is_leap)
       .map(day => day + 1)
   }
 
@@ -46,7 +57,7 @@ fn lunar_outcome(tables: Tables, row: Row, year: Int) -> Outcome {
   :impossible("{date}: that month has {month_length(row, tables.lunar_lengths, is_leap)} days")
 }
 
-fn solar_outcome(tables: Tables, row: Row, year: Int) -> Outcome {
+fn solar_outcome(tables: Tables, row: Single, year: Int) -> Outcome {
   date = hijri(row, "SH", year)
   lengths = tables.solar_lengths
   var undated = Outcome.unlisted
@@ -83,7 +94,7 @@ fn solar_outcome(tables: Tables, row: Row, year: Int) -> Outcome {
   undated
 }
 
-fn dated_outcome(row: Row, date: Str, reckoned: [Int], margin: Int) -> Outcome {
+fn dated_outcome(row: Single, date: Str, reckoned: [Int], margin: Int) -> Outcome {
   var sighted = List<Int>()
   for day in reckoned[0] - margin..=reckoned[reckoned.size - 1] + margin { sighted.push(day) }
   meant = sighted.filter(day => row.weekday == "" or row.weekday == weekday_of(day))
@@ -112,14 +123,14 @@ fn dated_outcome(row: Row, date: Str, reckoned: [Int], margin: Int) -> Outcome {
   })
 }
 
-fn western(row: Row, reckoned: [Int], meant: [Int], margin: Int) -> Text {
+fn western(row: Single, reckoned: [Int], meant: [Int], margin: Int) -> Text {
   if row.weekday == "" and margin == 0 { return in_words(reckoned) }
   if row.weekday == "" { return "{in_words(reckoned)} (±{count_days(margin)})" }
   if meant.size == 1 { return "{row.weekday} {in_words(meant)}" }
   "a {row.weekday} from {in_words(meant)}"
 }
 
-fn remarks(row: Row, reckoned: [Int], quoted: [Int]) -> List<Text> {
+fn remarks(row: Single, reckoned: [Int], quoted: [Int]) -> List<Text> {
   var all = List<Text>()
   if reckoned.size == 1 and not quoted.has(reckoned[0]) {
     day = "{weekday_of(reckoned[0])} {in_words(reckoned)}"
@@ -141,7 +152,7 @@ fn count_days(count: Int) -> Text {
   if count == 1 { "1 day" } else { "{count} days" }
 }
 
-fn hijri(row: Row, era: Str, year: Int) -> Text {
+fn hijri(row: Single, era: Str, year: Int) -> Text {
   day = if row.day == 0 { "" } else { "{row.day} " }
   month = if row.month == 0 { "" } else { "{month_titles(era)[row.month - 1]} " }
   "{day}{month}{year} {era}"
@@ -159,12 +170,17 @@ fn in_words(days: [Int]) -> Text {
   if size == 0 { last.join(" ") } else { "{first[..size].join(" ")} to {last.join(" ")}" }
 }
 
-// Goes through the years that the row's digits stand for, from the earliest.
-fn add_years(edit lists: Lists, tables: Tables, row: Row, era: Str) {
+// Goes through the years, from the earliest. Those in `plain` need no zero.
+fn add_years(
+  edit found: Found,
+  tables: Tables,
+  row: Single,
+  era: Str,
+  years: [Int],
+  plain: Set<Int>,
+) {
   var early = List<Int>(), late = List<Int>(), outcomes = List<(Int, Outcome)>()
-  plain = Set.of(row.years.flat_map(digits => cases.years_ending_in(digits)))
-  with_a_zero = Set.of(row.years.flat_map(digits => cases.years_with_a_zero(digits)))
-  for year in plain.union(with_a_zero).keys().sorted() {
+  for year in years {
     // Counting off every day of 9,000 years would be too slow, so the distant ones are left out.
     begins = if era == "AH" { date_of(tables.lunar_new_years[year - 1]).year } else { year + 621 }
     if begins < row.from - 3 {
@@ -188,28 +204,28 @@ fn add_years(edit lists: Lists, tables: Tables, row: Row, era: Str) {
     :early(date, hedge) =
       outcome_of(tables, row, era, year) else panic("it's distant, or was counted")
     others = if early.size > 1 { " and earlier" } else { "" }
-    lists.dropped.push("{date}{others}: before the working years{hedge}")
+    found.dropped.push((early[0], "{date}{others}: before the working years{hedge}"))
   }
 
   for neighbors in outcomes.chunks_by(((_, outcome)) => outcome) {
     (year, outcome) = neighbors[0]
     match outcome {
-      :fits(fit) if plain.has(year) => lists.fits.push(fit)
+      :fits(fit) if plain.has(year) => found.fits.push((year, fit))
       :fits(fit) => {
-        lists.fits.push(Fit { ..fit, remarks: ["a zero is supplied in the year"] + fit.remarks })
-      }
-      :impossible(text) => lists.dropped.push(text)
-      :unfinished(text) => lists.unchecked.push(text)
-      :unlisted if neighbors.size == 1 => {
-        lists.unchecked.push(
-          "{hijri(row, era, year)}: the solar table has no new year day for {year}"
+        found.fits.push(
+          (year, Fit { ..fit, remarks: ["a zero is supplied in the year"] + fit.remarks })
         )
+      }
+      :impossible(text) => found.dropped.push((year, text))
+      :unfinished(text) => found.unchecked.push((year, text))
+      :unlisted if neighbors.size == 1 => {
+        text = "{hijri(row, era, year)}: the solar table has no new year day for {year}"
+        found.unchecked.push((year, text))
       }
       :unlisted => {
         last = hijri(row, era, neighbors[neighbors.size - 1].0)
-        lists.unchecked.push(
-          "{hijri(row, era, year)} to {last}: {neighbors.size} years not in the solar table"
-        )
+        text = "{hijri(row, era, year)} to {last}: {neighbors.size} years not in the solar table"
+        found.unchecked.push((year, text))
       }
       :early(_, _) | :late(_, _) => panic("those were set aside")
     }
@@ -219,21 +235,54 @@ fn add_years(edit lists: Lists, tables: Tables, row: Row, era: Str) {
     :late(date, hedge) =
       outcome_of(tables, row, era, year) else panic("it's distant, or was counted")
     others = if late.size > 1 { " and later" } else { "" }
-    lists.dropped.push("{date}{others}: after the working years{hedge}")
+    found.dropped.push((year, "{date}{others}: after the working years{hedge}"))
   }
 }
 
-fn outcome_of(tables: Tables, row: Row, era: Str, year: Int) -> Outcome {
+fn outcome_of(tables: Tables, row: Single, era: Str, year: Int) -> Outcome {
   if era == "AH" { lunar_outcome(tables, row, year) } else { solar_outcome(tables, row, year) }
 }
 
+// Tries every month, day and weekday in order, and keeps those that the row has in this calendar.
+fn singles_in(row: Row, calendar: Str) -> List<Single> {
+  var singles = List<Single>()
+  if row.calendar != "" and row.calendar != calendar { return singles }
+  for month in 0..=12 {
+    if not row.months.any(choice => choice.stands_for(calendar, month)) { continue }
+    for day in 0..=32 {
+      for weekday in [""][..] + weekday_titles[..] {
+        if row.days.has(day) and row.weekdays.has(weekday) {
+          singles.push(Single { from: row.from, to: row.to, month, day, weekday })
+        }
+      }
+    }
+  }
+
+  singles
+}
+
 fn lists_for(tables: Tables, row: Row) -> Lists {
+  plain = Set.of(row.years.flat_map(digits => cases.years_ending_in(digits)))
+  with_a_zero = Set.of(row.years.flat_map(digits => cases.years_with_a_zero(digits)))
+  years = plain.union(with_a_zero).keys().sorted()
+
+  // The sorts are stable, so each keeps the order that came before it on a tie.
   var lists = Lists {}
-  if row.calendar != "solar" { add_years(edit lists, tables, row, "AH") }
-  if row.calendar != "lunar" { add_years(edit lists, tables, row, "SH") }
-  if row.calendar != "" {
-    other = if row.calendar == "lunar" { "solar" } else { "lunar" }
-    lists.dropped.push("{other} readings: the inscription names a {row.calendar} month or year")
+  for (calendar, era) in [("lunar", "AH"), ("solar", "SH")] {
+    var found = Found {}
+    for single in singles_in(row, calendar) {
+      add_years(edit found, tables, single, era, years, plain)
+    }
+
+    for (_, fit) in found.fits.sorted_by(item => item.0) { lists.fits.push(fit) }
+    for (_, text) in found.unchecked.sorted_by(item => item.0) { lists.unchecked.push_unique(text) }
+    for (_, text) in found.dropped.sorted_by(item => item.0) { lists.dropped.push_unique(text) }
+  }
+
+  for (calendar, other) in [("lunar", "solar"), ("solar", "lunar")] {
+    if singles_in(row, other).is_empty() {
+      lists.dropped.push("{other} readings: the inscription names a {calendar} month or year")
+    }
   }
 
   lists.fits.sort_by(fit => fit.first)

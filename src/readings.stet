@@ -27,6 +27,17 @@ pub fn WorkingYears.days(self) -> Span {
 
 pub data Reading { version: Version, year: Year, verdict: Verdict }
 
+// Lunar comes before solar, then the earlier Hijri date, and then the weekday, from Monday.
+pub fn rank(version: Version, year: Year) -> (Int, Int, Int, Int, Int) {
+  (month, day) = match version.part {
+    :whole_year => (0, 0)
+    :month(named) => (named, 0)
+    :day(named, number) => (named, number)
+  }
+
+  (Int(version.calendar), year, month, day, Int(version.weekday else :monday))
+}
+
 // The readings of each version are listed from the earliest, and none twice.
 pub spec fn are_in_order(readings: [Reading]) -> Bool {
   every later in 0..readings.size, earlier in 0..later {

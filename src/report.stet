@@ -1,6 +1,6 @@
 // The report that a cataloger reads.
 import printf
-import ./dating { Dating }
+import ./dating { Dating, distinct_texts }
 import ./entries { Entry }
 import ./readings { WorkingYears }
 
@@ -14,8 +14,8 @@ pub fn paragraph(entry: Entry, working: WorkingYears, dating: Dating) -> Text {
     for remark in kept.remarks { text.add(line("", remark)) }
   }
 
-  for reason in dating.unchecked { text.add(line("unchecked", reason.text)) }
-  for reason in dating.dropped { text.add(line("dropped", reason.text)) }
+  for reason in distinct_texts(dating.unchecked) { text.add(line("unchecked", reason)) }
+  for reason in distinct_texts(dating.dropped) { text.add(line("dropped", reason)) }
   text
 }
 
