@@ -35,7 +35,7 @@ The files in example/ are samples, so check their tables before you rely on them
 | id | Your name for the painting. |
 | painter | A name from the painters' file. If it's blank, any date from 622 to the end of this year will do. |
 | year | The digits as written. Four are a whole year, up to 9000. Fewer are its last digits, so `045` may be 45 or 1045. An `x` or `X` is one digit that can't be read, as in `10x5` or `4x`, but at least one has to be legible. |
-| month | 1 to 12, or a name such as `Ramadan`, `Rabi II`, `Mehr` or `رمضان`, which also settles the calendar. |
+| month | 1 to 12, or a name such as `Ramadan`, `Rabi II`, `Mehr` or `رمضان`, which also settles the calendar. `Rabi` or `ربیع` alone is one choice that means Rabi I or Rabi II, and `Jumada`, `Jamadi` and `جمادی` do the same for the two Jumadas. |
 | day | The day of the month. It needs a month. |
 | weekday | A name such as `Friday`, `Jomeh` or `جمعه`. |
 | calendar | `lunar` or `solar`, if the inscription says which. |

@@ -14,10 +14,10 @@ pub data Tables {
 }
 
 // A month as it's written. The calendar is blank unless it's written as a name.
-pub data MonthText { text: Text, calendar: Text, number: Int }
+pub data MonthText { text: Text, calendar: Text, numbers: List<Int> }
 
 pub fn MonthText.stands_for(self, calendar: Str, month: Int) -> Bool {
-  @number == month and (@calendar == "" or @calendar == calendar)
+  @numbers.has(month) and (@calendar == "" or @calendar == calendar)
 }
 
 // Each list has a cell's choices. What isn't inscribed is one choice, which is blank or 0.
@@ -234,11 +234,22 @@ fn some_numbers(edit rng: Rng, number: Int, highest: Int) -> List<Int> {
 
 // Writes the month as a number, or as a name that doesn't contradict the calendar column.
 fn some_month(edit rng: Rng, number: Int, column: Str) -> MonthText {
-  if number == 0 { return MonthText { text: "", calendar: "", number } }
-  if rng.below(2) == 0 { return MonthText { text: "{number}", calendar: "", number } }
+  if number == 0 {
+    return MonthText { text: "", calendar: "", numbers: [number] }
+  }
+
+  if rng.below(2) == 0 {
+    return MonthText { text: "{number}", calendar: "", numbers: [number] }
+  }
+
   calendar = if column == "" { ["lunar", "solar"][rng.below(2)] } else { column }
+  if calendar == "lunar" and 3 <= number <= 6 and rng.below(2) == 0 {
+    if number <= 4 { return MonthText { text: "Rabi", calendar, numbers: [3, 4] } }
+    return MonthText { text: "Jumada", calendar, numbers: [5, 6] }
+  }
+
   text = month_titles(if calendar == "lunar" { "AH" } else { "SH" })[number - 1]
-  MonthText { text, calendar, number }
+  MonthText { text, calendar, numbers: [number] }
 }
 
 // Most rows name a date at an edge: of a month, a year, the solar table or the working years.

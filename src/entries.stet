@@ -49,7 +49,7 @@ fn read_painter(name: Str, known: Painters) -> Painter? {
 fn read_inscription(row: csv.Reader) -> Inscription {
   year_choices = choices.split(cell(row, "year")).map(read_year)
   month_texts = choices.split(cell(row, "month"))
-  month_choices = month_texts.map(read_month)
+  month_choices = month_texts.flat_map(read_month)
   day_choices = choices.split(cell(row, "day")).map(read_day)
   if month_choices.is_empty() and not day_choices.is_empty() {
     fail BadRow { message: "a day needs a month" }
@@ -59,7 +59,9 @@ fn read_inscription(row: csv.Reader) -> Inscription {
   calendar = read_calendar(cell(row, "calendar"))
   if calendar is some(stated) {
     for text in month_texts {
-      if not read_month(text).holds_for(stated) { fail bad(text, "isn't a {stated.name} month") }
+      if not read_month(text).all(choice => choice.holds_for(stated)) {
+        fail bad(text, "isn't a {stated.name} month")
+      }
     }
   }
 
@@ -99,10 +101,12 @@ fn places_in(text: Str) -> List<Place>? {
   places
 }
 
-fn read_month(text: Str) -> MonthChoice {
-  if sheet.number(text) is some(month) and 1 <= month <= 12 { return MonthChoice { month } }
-  (calendar, month) = names.month_named(text) else fail bad(text, "isn't a month")
-  MonthChoice { month, calendar }
+// One choice may be two months, as Rabi is.
+fn read_month(text: Str) -> List<MonthChoice> {
+  if sheet.number(text) is some(month) and 1 <= month <= 12 { return [MonthChoice { month }] }
+  if names.month_named(text) is some((calendar, month)) { return [MonthChoice { month, calendar }] }
+  pair = names.lunar_months_sharing(text) else fail bad(text, "isn't a month")
+  pair.map(month => MonthChoice { month, calendar: :lunar })
 }
 
 fn read_day(text: Str) -> DayOfMonth {

@@ -69,6 +69,12 @@ test "each choice of month, day and weekday has to be valid alone" {
   expect complaint("M1,,45,,,,lunar or solar") == `"lunar or solar" isn't lunar or solar`
 }
 
+test "Rabi and Jumada are one choice each, and are lunar" {
+  expect entry("M1,,45,Rabi or Jumada or Rajab or Shaban,,,").inscription.months
+    == [lunar(3), lunar(4), lunar(5), lunar(6), lunar(7), lunar(8)]
+  expect complaint("M1,,45,Rabi,,,solar") == `"Rabi" isn't a solar month`
+}
+
 test "a month's name settles the calendar, and its number doesn't" {
   expect calendars_of("M1,,45,Mehr,,,") == [:solar]
   expect calendars_of("M1,,45,7,,,") == [:lunar, :solar]

@@ -393,3 +393,56 @@ test "four choices are allowed, and a fifth is a mistake" with scenarios {
     expect_refusal(`in.csv:3: "1 or 2 or 3 or 4 or 5" has more than 4 choices`)
   })
 }
+
+test "a weekday may settle which Rabi is meant" with scenarios {
+  expect_report(["A,Reza Abbasi,1039,Rabi,12,Friday,"], """
+    A (Reza Abbasi, working 1587 to 1635): dated
+      fits       12 Rabi II 1039 AH / Friday 30 November 1629
+                 reckoned as Thursday 29 November 1629, and moved within the margin to match the weekday
+      dropped    12 Rabi I 1039 AH (30 October 1629): a Tuesday, with no Friday within the margin of 2 days
+      dropped    solar readings: the inscription names a lunar month or year
+
+    """)
+}
+
+test "a worn inscription is one row of the catalog, from all of its readings" with scenarios {
+  with_worn_rows(["A,Muin,10x5,,,,", "B,Reza Abbasi,1035 or 25 or 1025,جمادی,,,"], () => {
+    expect csv.rows(run_command("--catalog {usual}").stdout, ',')[1..] == [
+      [
+        "A",
+        "Muin",
+        "provisional",
+        "1045 AH / 17 June 1635 to 4 June 1636 (±2 days)"
+          + " or 1055 AH / 27 February 1645 to 16 February 1646 (±2 days)"
+          + " or 1065 AH / 11 November 1654 to 30 October 1655 (±2 days)"
+          + " or 1075 AH / 25 July 1664 to 13 July 1665 (±2 days)"
+          + " or 1085 AH / 7 April 1674 to 27 March 1675 (±2 days)"
+          + " or 1095 AH / 20 December 1683 to 7 December 1684 (±2 days)",
+        "1635-06-15",
+        "1684-12-09",
+        "1015 SH to 1075 SH: 7 years not in the solar table",
+        "1035 AH (3 October 1625 to 21 September 1626) and earlier: before the working years; "
+          + "1005 SH (not dated by the solar table): before the working years in any case; "
+          + "1085 SH (not dated by the solar table) and later: after the working years in any case",
+      ],
+      [
+        "B",
+        "Reza Abbasi",
+        "ambiguous",
+        "Jumada I 1025 AH / 17 May to 15 June 1616 (±2 days)"
+          + " or Jumada II 1025 AH / 16 June to 14 July 1616 (±2 days)"
+          + " or Jumada I 1035 AH / 29 January to 27 February 1626 (±2 days)"
+          + " or Jumada II 1035 AH / 28 February to 28 March 1626 (±2 days)",
+        "1616-05-15",
+        "1626-03-30",
+        "",
+        "Jumada I 925 AH (11 May to 9 June 1519) and earlier: before the working years; "
+          + "Jumada II 925 AH (10 June to 8 July 1519) and earlier: before the working years; "
+          + "Jumada I 1125 AH (26 May to 24 June 1713) and later: after the working years; "
+          + "Jumada II 1125 AH (25 June to 23 July 1713) and later: after the working years; "
+          + "solar readings: the inscription names a lunar month"
+          + " or year",
+      ],
+    ]
+  })
+}

@@ -21,6 +21,10 @@ const lunar_months: [Str; 12] = [
   "Dhu al-Hijja,Dhu al-Hijjah,Dhu'l-Hijja,Zu'l-Hijja,Zihajjeh,ذی الحجه,ذو الحجه,ذیحجه",
 ]
 
+// These lunar names are shared by two months, and don't say which.
+const shared_names: [Str; 2] = ["Rabi,ربیع", "Jumada,Jamadi,جمادی"]
+const sharing_months: [[Month; 2]; 2] = [[3, 4], [5, 6]]
+
 const solar_months: [Str; 12] = [
   "Farvardin,فروردین",
   "Ordibehesht,Urdibihisht,اردیبهشت",
@@ -49,6 +53,7 @@ const weekdays: [Str; 7] = [
 
 const lunar_positions = positions_by_key(lunar_months)
 const solar_positions = positions_by_key(solar_months)
+const shared_positions = positions_by_key(shared_names)
 const weekday_positions = positions_by_key(weekdays)
 
 pub fn month_title(calendar: Calendar, month: Month) -> Str {
@@ -64,6 +69,10 @@ pub fn month_named(name: Str) -> (Calendar, Month)? {
   key = spelling_key(name)
   if lunar_positions.get(key) is some(position) { return (:lunar, position + 1) }
   (:solar, try solar_positions.get(key) + 1)
+}
+
+pub fn lunar_months_sharing(name: Str) -> [Month; 2]? {
+  sharing_months[try shared_positions.get(spelling_key(name))]
 }
 
 pub fn weekday_named(name: Str) -> Weekday? {

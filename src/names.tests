@@ -29,6 +29,12 @@ test "a name that's unclear isn't taken for another" {
   expect weekday_named(each("Fr", "5", "Friday?", "")) is none
 }
 
+test "Rabi or Jumada alone is either of two months, unless it has a gap or a doubt" {
+  expect lunar_months_sharing(each("Rabi", "RABĪʿ", "ربیع", "ربيع")) == [3, 4]
+  expect lunar_months_sharing(each("Jumada", "jamadi", "جمادی", "جمادى")) == [5, 6]
+  expect lunar_months_sharing(each("Rabi I", "Rabi?", "Rabi...", "Rabi-", "Rab", "Juma")) is none
+}
+
 test "the last letter of Rabi isn't taken for part of its numeral" {
   expect month_named(each("Rab. II", "Rabii I", "Rabii")) is none
   expect month_named(each("Rabi-II", "Rabi\u{a0}II", "Rabīʿ Ⅱ", "Rabi II.", "Rabi2")) == (:lunar, 4)
@@ -47,6 +53,8 @@ fn all_spellings() -> List<Str> {
 
 fn is_taken_for_another(typed: Str, meant: Str) -> Bool {
   (month_named(typed) is not none and month_named(typed) != month_named(meant))
+    or (lunar_months_sharing(typed) is some(pair)
+      and not pair.any(month => month_named(meant) == (:lunar, month)))
     or (weekday_named(typed) is not none and weekday_named(typed) != weekday_named(meant))
 }
 
