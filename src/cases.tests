@@ -312,6 +312,43 @@ pub fn some_case(seed: u64, this_year: Int) -> Case {
   Case { tables, rows }
 }
 
+// Every year that's written by putting a digit for each x, apart from whole ones out of range.
+fn filled_in(digits: Str) -> List<Text> {
+  (before, some(after)) = digits.lower_ascii().cut('x') else {
+    is_out_of_range = digits.size == 4 and not ("0001" <= digits <= "9000")
+    return if is_out_of_range { [] } else { [digits] }
+  }
+
+  List.filled_by(10, digit => "{before}{digit}{after}").flat_map(filled_in)
+}
+
+// Everything that the row could be, as rows with no lost digits and no choices.
+pub fn Row.spelled_out(self) -> List<Row> {
+  single_months = @months.flat_map(month => month.numbers.map(number => {
+    text = if month.numbers.size == 1 { month.text[..] } else { month_titles("AH")[number - 1] }
+    MonthText { ..month, text, numbers: [number] }
+  }))
+
+  var rows = List<Row>()
+  for year in @years.flat_map(digits => filled_in(digits)) {
+    for month in single_months {
+      for day in @days {
+        for weekday in @weekdays {
+          rows.push(Row {
+            ..self,
+            years: [year],
+            months: [month],
+            days: [day],
+            weekdays: [weekday],
+          })
+        }
+      }
+    }
+  }
+
+  rows
+}
+
 pub fn calendars_json(tables: Tables) -> Text {
   new_years = tables.solar_new_years.map((year, day) => "\"{year}\": \"{date_of(day)}\"")
   """

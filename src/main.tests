@@ -130,6 +130,37 @@ test "the report and the catalog are those of a model that counts off days" (see
   })
 }
 
+// What the catalog says of some rows, taken together. A reading is listed as often as it's given.
+data Merged { readings: List<Text>, earliest: Text?, latest: Text?, has_unchecked: Bool }
+
+fn merged_answers(rows: [cases.Row]) -> Merged {
+  write_file("in.csv", cases.inscriptions_csv(rows))
+  answers = csv.rows(run_command("--catalog {usual}").stdout, ',')[1..]
+  expect answers.size == rows.size
+
+  kept = answers.filter(cells => cells[3] != "")
+  Merged {
+    readings: kept.flat_map(cells => cells[3].split_text(" or ").map(text => copy text)).sorted(),
+    earliest: kept.map(cells => cells[4]).min(),
+    latest: kept.map(cells => cells[5]).max(),
+    has_unchecked: answers.any(cells => cells[6] != ""),
+  }
+}
+
+test "one row keeps just what a row for each possibility would, and each reading once" (seed: u64)
+    with scenarios {
+  with_rows("", () => {
+    case = cases.some_case(seed, time.date(Clock.now()).year)
+    write_file("c.json", cases.calendars_json(case.tables))
+    write_file("p.csv", cases.painters_csv(case.rows))
+    for row in case.rows[..5] {
+      var expected = merged_answers(row.spelled_out())
+      expected.readings.dedup()
+      expect merged_answers([row]) == expected
+    }
+  })
+}
+
 const eleven_in_thirty = `"leap_years": [2, 5, 7, 10, 13, 16, 18, 21, 24, 26, 29]`
 
 // Writes the calendars and the painters, which are sound unless a test says otherwise.
