@@ -14,11 +14,11 @@ pub data Line { subject: Subject, text: Text }
 pub type Subject = years(Run) | whole_calendar(Calendar)
 
 // Two weekdays often fail in the same words, which are then only given the first time.
-pub fn distinct_texts(lines: [Line]) -> List<Text> {
+pub fn distinct_texts(lines: [Line]) -> List<Str> {
   claim every line in lines { result.has(line.text) }
   claim every later in 0..result.size, earlier in 0..later { result[earlier] != result[later] }
 
-  var texts = Set<Text>()
+  var texts = Set<Str>()
   for line in lines { texts.add(line.text) }
   texts.keys()
 }

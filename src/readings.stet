@@ -68,9 +68,15 @@ pub fn readings_of(
 
   full_years = years.full_years(inscription.years)
   working_days = working.days()
+  versions = inscription.versions()
   var readings = List<Reading>()
-  for version in inscription.versions() {
-    readings.append(judge_each(version, full_years, working_days, calendars))
+  readings.reserve(versions.size * full_years.size)
+  for version in versions {
+    clues = Clues { part: version.part, weekday: version.weekday, working: working_days }
+    for year in full_years {
+      verdict = judge(calendars, version.calendar, year, clues)
+      readings.push(Reading { version, year, verdict })
+    }
   }
 
   readings
@@ -89,20 +95,6 @@ pub spec fn verdict_on(
 ) -> Verdict {
   Version { calendar, part, weekday } = version
   judge(calendars, calendar, year, Clues { part, weekday, working })
-}
-
-fn judge_each(
-  version: Version,
-  full_years: [Year],
-  working: Span,
-  calendars: Calendars,
-) -> List<Reading> {
-  clues = Clues { part: version.part, weekday: version.weekday, working }
-  full_years.map(year => Reading {
-    version,
-    year,
-    verdict: judge(calendars, version.calendar, year, clues),
-  })
 }
 
 // The report says "and earlier" or "and later" without saying how far. That's true all the way: if

@@ -79,5 +79,5 @@ fn with_place(numbers: [Int], place: Place) -> List<Int> {
   require every number in numbers { 0 <= number < 1000 }
 
   if place is some(digit) { return numbers.map(number => number * 10 + digit) }
-  numbers.flat_map(number => List.filled_by(10, digit => number * 10 + digit))
+  List.filled_by(numbers.size * 10, at => numbers[at / 10] * 10 + at % 10)
 }
