@@ -1,6 +1,6 @@
 # tarikh
 
-Dates inscribed paintings. For each inscription, it tries every year that the digits could stand for, in both the lunar (AH) and the solar (SH) Hijri calendar. It lists the readings that fit the weekday and the painter's working years, with their Western dates, and says why the others were dropped.
+Dates inscribed paintings. For each inscription, it tries every year that the digits could stand for, even worn ones, in both the lunar (AH) and the solar (SH) Hijri calendar. It lists the readings that fit the weekday and the painter's working years, with their Western dates, and says why the others were dropped.
 
     stet build -o tmp/tarikh
     tmp/tarikh --calendars example/calendars.json --painters example/painters.csv example/inscriptions.csv
@@ -14,6 +14,8 @@ The report begins:
       dropped    1145 AH (24 June 1732 to 13 June 1733) and later: after the working years
 
 Add `--catalog` for one CSV row per inscription. Its `earliest` and `latest` enclose every reading that fits, margin included, but not those that are unchecked. All Western dates are Gregorian, even before 1582.
+
+A reading is one calendar, year, month, day and weekday.
 
 | Status | Meaning |
 |-|-|
@@ -58,8 +60,8 @@ The proofs begin once the files have been read, and end before the answers are p
 Proved, for all inputs:
 - **Lunar dates.** Each year, month and day gets the days that the epoch, the leap pattern and the month lengths give it. Years follow one another with no gap or overlap, and every month has 29 or 30 days. Over any whole cycle of a pattern that's accepted, the average year has from 354.36 to 354.38 days. With a margin, any month may have a 30th.
 - **Solar dates.** A table is only used if each of its years begins from 19 to 23 March. Each date is counted from its year's new year day, and is right for any length that the table allows that year. A year that isn't in the table gets no dates, and adding to the table never changes a date that it gave. The table is asked for a year only if the date is counted from it, or is the end of the year before.
-- **What's kept.** Every year up to 9000 that ends in the inscribed digits is judged, in each calendar that may be meant. It's kept exactly when it has dates, and some day within the margin has the inscribed weekday and lies in the working years. Solar dates get no margin. A kept range runs from the first day that could be meant to the last, and the working years never cut it, so a year alone stays whole. The readings are listed from the earliest, and none twice.
-- **What isn't.** Every other such year lies in a dropped or an unchecked line, whose reason holds for each year that it covers. A calendar that the inscription rules out gets a line of its own.
+- **What's kept.** Every year up to 9000 that any choice could stand for, with its lost digits or a supplied zero, is judged, and no other is. That's done for each month, day and weekday among the choices, in each calendar that may be meant, and the other choices don't affect the verdict. It's kept exactly when it has dates, and some day within the margin has the inscribed weekday and lies in the working years. Solar dates get no margin. A kept range runs from the first day that could be meant to the last, and the working years never cut it, so a year alone stays whole. The readings are listed from the earliest, and none twice. Adding a choice or losing a digit never loses a kept reading, changes its dates or hides an unchecked one.
+- **What isn't.** Every other such reading lies in a dropped or an unchecked line, whose reason holds for each year that it covers. A calendar gets a line of its own exactly when no choice allows it. Leaving out the lines that repeat never loses a line's words.
 - **The reasons.** A weekday is only called wrong if no day within the margin has it, and a day is only said not to exist if its month is too short. A reading is only too early or too late if every day that it could mean is, and then so is every year before or after it. One that the solar table doesn't settle is only dropped if no table that the program accepts could put it in the working years.
 - **The summary.** The status follows from the number of readings kept and unchecked, as in the table above. The catalog's `earliest` and `latest` are the first and last days of all the kept ranges, or blank if there are none.
 - No index or arithmetic can crash the program. It stops on purpose in five places, for a bug of its own or a clock set before 622.
@@ -70,8 +72,9 @@ Checked on every run, as the calendars are read:
 
 Only tested:
 - The two lunar epochs, the Western year in which a solar year begins, and the weekday from which the others are counted. These are compared with known dates.
-- Reading the files, recognizing names, refusing mistakes in the CSV files (such as an early working year with no `CE`), and the years allowed for an unknown painter.
-- The words and dates in each line, the remarks, and the printing of the report and the catalog.
+- Reading the files, splitting a cell into choices, recognizing names, refusing mistakes in the CSV files (such as an early working year with no `CE`), and the years allowed for an unknown painter.
+- The order of the unchecked and dropped lines, and of two kept readings that begin on the same day.
+- The words, dates and counts of years in each line, the remarks (such as the one on a supplied zero), and the printing of the report and the catalog.
 - That a reading with no date is dropped when its whole year is outside the working years. The proofs would also allow a solar one to be left unchecked.
 
-The main test runs the program on made-up files, and compares all of the report and the catalog with a model that counts off days (src/model.tests). It varies the epoch, the leap pattern, the month lengths, the margin, the gaps in the solar table and every column of an inscription. The model follows the same reading of the spec, so it can't show that the rules in NOTES.md are the right ones.
+The main test runs the program on made-up files, and compares all of the report and the catalog with a model that counts off days (src/model.tests). It varies the epoch, the leap pattern, the month lengths, the margin, the gaps in the solar table and every column of an inscription, with lost digits, zeros left out and choices. The model follows the same reading of the spec, so it can't show that the rules in NOTES.md are the right ones. Another test enters everything that a worn row could be as rows of their own, and compares the catalogs.

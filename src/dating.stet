@@ -59,6 +59,11 @@ spec fn Kept.differs_from(self, other: Kept) -> Bool {
   @version != other.version or @year != other.year
 }
 
+spec fn Kept.may_precede(self, other: Kept) -> Bool {
+  @fit.possible.first != other.fit.possible.first
+    or rank(@version, @year) <= rank(other.version, other.year)
+}
+
 spec fn Line.covers(self, version: Version, year: Int) -> Bool {
   match @subject {
     :years(run) => run.covers(version, year)
@@ -114,6 +119,11 @@ pub fn date(inscription: Inscription, working: WorkingYears, calendars: Calendar
       and result.kept[earlier].differs_from(result.kept[later])
   }
 
+  // Of two that begin on the same day, the lunar one is first, and then the earlier Hijri date.
+  claim every later in 0..result.kept.size, earlier in 0..later {
+    result.kept[earlier].may_precede(result.kept[later])
+  }
+
   // Each line is in the right list.
   claim every line in result.unchecked {
     line.subject is :years(run) and run.first.verdict is :unchecked(_)
@@ -152,6 +162,31 @@ pub fn date(inscription: Inscription, working: WorkingYears, calendars: Calendar
   dating
 }
 
+// Whether a cataloger could enter `single` as some of the possibilities of `worn`.
+spec fn is_among(single: Inscription, worn: Inscription) -> Bool {
+  every version: Version, year: Year {
+    if could_be(single, version, year) { could_be(worn, version, year) }
+  }
+}
+
+// More doubt never loses a reading or changes its dates, and never hides one that's unchecked.
+pub proof fn doubt_loses_nothing(
+  single: Inscription,
+  worn: Inscription,
+  working: WorkingYears,
+  calendars: Calendars,
+) {
+  require is_among(single, worn)
+  claim if date(single, working, calendars) returns alone {
+    if date(worn, working, calendars) returns together {
+      (every kept in alone.kept { together.accounts_for(kept.reading()) })
+        and every line in alone.unchecked {
+          line.subject is :years(run) and together.accounts_for(run.first)
+        }
+    }
+  }
+}
+
 // The readings that fit, from the earliest.
 fn keep_all(
   readings: [Reading],
@@ -171,6 +206,7 @@ fn keep_all(
   claim every later in 0..result.size, earlier in 0..later {
     result[earlier].fit.possible.first <= result[later].fit.possible.first
       and result[earlier].differs_from(result[later])
+      and result[earlier].may_precede(result[later])
   }
 
   var all = List<Kept>()

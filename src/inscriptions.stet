@@ -45,6 +45,11 @@ spec fn Inscription.has_month(self, calendar: Calendar, month: Month) -> Bool {
 }
 
 pub fn Inscription.allows(self, calendar: Calendar) -> Bool {
+  // A calendar is only ruled out if no combination of the choices is in it.
+  claim every version: Version {
+    if @could_say(version) and version.calendar == calendar { result }
+  }
+
   (@calendar is none or @calendar == calendar)
     and (@months.is_empty() or @months.any(choice => choice.holds_for(calendar)))
 }
@@ -54,16 +59,48 @@ pub fn Inscription.versions(self) -> List<Version> {
   claim every version: Version { result.has(version) == @could_say(version) }
   claim every later in 0..result.size, earlier in 0..later { result[earlier] != result[later] }
 
+  combinations = @versions_in(:lunar) + @versions_in(:solar)
   var all = List<Version>()
-  for calendar in Calendar.all {
-    if not @allows(calendar) { continue }
-    for part in @parts(calendar) {
-      if @weekdays.is_empty() { all.push_unique(Version { calendar, part, weekday: none }) }
-      for weekday in @weekdays { all.push_unique(Version { calendar, part, weekday }) }
-    }
+  for at, combination in combinations {
+    invariant every version: Version { all.has(version) == combinations[..at].has(version) }
+
+    all.push_unique(combination)
   }
 
   all
+}
+
+fn Inscription.versions_in(self, calendar: Calendar) -> List<Version> {
+  claim every version: Version {
+    result.has(version) == (version.calendar == calendar and @could_say(version))
+  }
+
+  // A calendar that isn't ruled out always has something to judge.
+  claim result.is_empty() == not @allows(calendar)
+
+  if not @allows(calendar) { return [] }
+  prove every choice in @months {
+    if choice.holds_for(calendar) {
+      @could_name(
+        calendar,
+        if @days.is_empty() { :month(choice.month) } else { :day(choice.month, @days[0]) },
+      )
+    }
+  }
+
+  prove if @months.is_empty() { @could_name(calendar, :whole_year) }
+  parts = @parts(calendar)
+  prove not parts.is_empty()
+  prove @could_say(Version {
+    calendar,
+    part: parts[0],
+    weekday: if @weekdays.is_empty() { none } else { @weekdays[0] },
+  })
+
+  parts.flat_map(part => {
+    if @weekdays.is_empty() { return [Version { calendar, part, weekday: none }] }
+    @weekdays.map(weekday => Version { calendar, part, weekday })
+  })
 }
 
 fn Inscription.parts(self, calendar: Calendar) -> List<Part> {

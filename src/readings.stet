@@ -70,16 +70,46 @@ pub fn readings_of(
   working_days = working.days()
   versions = inscription.versions()
   var readings = List<Reading>()
-  readings.reserve(versions.size * full_years.size)
-  for version in versions {
-    clues = Clues { part: version.part, weekday: version.weekday, working: working_days }
-    for year in full_years {
-      verdict = judge(calendars, version.calendar, year, clues)
-      readings.push(Reading { version, year, verdict })
+  readings.reserve(2 * full_years.size)  // Most rows have one version in each calendar.
+  for version_at, version in versions {
+    invariant every done in versions[..version_at], year in full_years {
+      any reading in readings { reading.version == done and reading.year == year }
     }
+
+    invariant every reading in readings {
+      versions[..version_at].has(reading.version)
+        and full_years.has(reading.year)
+        and reading.verdict == verdict_on(reading.version, reading.year, working_days, calendars)
+    }
+
+    invariant are_in_order(readings)
+
+    add_readings(edit readings, version, full_years, working_days, calendars)
   }
 
   readings
+}
+
+fn add_readings(
+  edit readings: List<Reading>,
+  version: Version,
+  full_years: [Year],
+  working: Span,
+  calendars: Calendars,
+) {
+  require working.last - working.first >= 6
+  claim readings
+    == old readings + full_years.map(year => Reading {
+      version,
+      year,
+      verdict: verdict_on(version, year, working, calendars),
+    })
+
+  clues = Clues { part: version.part, weekday: version.weekday, working }
+  for year in full_years {
+    verdict = judge(calendars, version.calendar, year, clues)
+    readings.push(Reading { version, year, verdict })
+  }
 }
 
 pub spec fn could_be(inscription: Inscription, version: Version, year: Year) -> Bool {

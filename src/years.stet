@@ -18,6 +18,12 @@ fn YearDigits.place(self, from_end: Size) -> Place {
 }
 
 pub fn YearDigits.could_end(self, year: Year) -> Bool {
+  // Each digit that can be read is the year's own, when the two are lined up at their ends.
+  spec written = [year / 1000, year / 100 % 10, year / 10 % 10, year % 10]
+  claim result == every at in 0..@places.size {
+    if @places[at] is some(digit) { digit == written[4 - @places.size + at] }
+  }
+
   could_hold(@place(3), year / 1000)
     and could_hold(@place(2), year / 100 % 10)
     and could_hold(@place(1), year / 10 % 10)
@@ -68,6 +74,14 @@ fn YearDigits.full_years(self) -> List<Year> {
 
 // Builds the years up a place at a time, since trying all 9,000 for each row would be slow.
 fn years_like(thousands: Place, hundreds: Place, tens: Place, ones: Place) -> List<Year> {
+  claim every year: Year {
+    result.has(year)
+      == (could_hold(thousands, year / 1000)
+        and could_hold(hundreds, year / 100 % 10)
+        and could_hold(tens, year / 10 % 10)
+        and could_hold(ones, year % 10))
+  }
+
   millennia = with_place([0], thousands)
   centuries = with_place(millennia, hundreds)
   decades = with_place(centuries, tens)
@@ -77,7 +91,29 @@ fn years_like(thousands: Place, hundreds: Place, tens: Place, ones: Place) -> Li
 // Writes each digit that the place could hold after each of the numbers.
 fn with_place(numbers: [Int], place: Place) -> List<Int> {
   require every number in numbers { 0 <= number < 1000 }
+  claim every longer: Int {
+    result.has(longer)
+      == (longer >= 0 and numbers.has(longer / 10) and could_hold(place, longer % 10))
+  }
 
   if place is some(digit) { return numbers.map(number => number * 10 + digit) }
-  List.filled_by(numbers.size * 10, at => numbers[at / 10] * 10 + at % 10)
+  var longer_numbers = List<Int>()
+  longer_numbers.reserve(numbers.size * 10)
+  for at, number in numbers {
+    invariant every longer: Int {
+      longer_numbers.has(longer) == (longer >= 0 and numbers[..at].has(longer / 10))
+    }
+
+    for digit in 0..10 {
+      invariant every longer: Int {
+        longer_numbers.has(longer)
+          == (longer >= 0 and numbers[..at].has(longer / 10)
+            or number * 10 <= longer < number * 10 + digit)
+      }
+
+      longer_numbers.push(number * 10 + digit)
+    }
+  }
+
+  longer_numbers
 }
