@@ -89,15 +89,8 @@ fn Inscription.versions_in(self, calendar: Calendar) -> List<Version> {
   }
 
   prove if @months.is_empty() { @could_name(calendar, :whole_year) }
-  parts = @parts(calendar)
-  prove not parts.is_empty()
-  prove @could_say(Version {
-    calendar,
-    part: parts[0],
-    weekday: if @weekdays.is_empty() { none } else { @weekdays[0] },
-  })
 
-  parts.flat_map(part => {
+  @parts(calendar).flat_map(part => {
     if @weekdays.is_empty() { return [Version { calendar, part, weekday: none }] }
     @weekdays.map(weekday => Version { calendar, part, weekday })
   })

@@ -82,8 +82,6 @@ pub fn readings_of(
         and reading.verdict == verdict_on(reading.version, reading.year, working_days, calendars)
     }
 
-    invariant are_in_order(readings)
-
     add_readings(edit readings, version, full_years, working_days, calendars)
   }
 

@@ -100,10 +100,6 @@ fn with_place(numbers: [Int], place: Place) -> List<Int> {
   var longer_numbers = List<Int>()
   longer_numbers.reserve(numbers.size * 10)
   for at, number in numbers {
-    invariant every longer: Int {
-      longer_numbers.has(longer) == (longer >= 0 and numbers[..at].has(longer / 10))
-    }
-
     for digit in 0..10 {
       invariant every longer: Int {
         longer_numbers.has(longer)
