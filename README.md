@@ -60,7 +60,7 @@ The proofs begin once the files have been read, and end before the answers are p
 Proved, for all inputs:
 - **Lunar dates.** Each year, month and day gets the days that the epoch, the leap pattern and the month lengths give it. Years follow one another with no gap or overlap, and every month has 29 or 30 days. Over any whole cycle of a pattern that's accepted, the average year has from 354.36 to 354.38 days. With a margin, any month may have a 30th.
 - **Solar dates.** A table is only used if each of its years begins from 19 to 23 March. Each date is counted from its year's new year day, and is right for any length that the table allows that year. A year that isn't in the table gets no dates, and adding to the table never changes a date that it gave. The table is asked for a year only if the date is counted from it, or is the end of the year before.
-- **What's kept.** Every year up to 9000 that any choice could stand for, with its lost digits or a supplied zero, is judged, and no other is. That's done for each month, day and weekday among the choices, in each calendar that may be meant, and the other choices don't affect the verdict. It's kept exactly when it has dates, and some day within the margin has the inscribed weekday and lies in the working years. Solar dates get no margin. A kept range runs from the first day that could be meant to the last, and the working years never cut it, so a year alone stays whole. The readings are listed from the earliest, and none twice. Adding a choice or losing a digit never loses a kept reading, changes its dates or hides an unchecked one.
+- **What's kept.** Every year up to 9000 that any choice could stand for, with its lost digits or a supplied zero, is judged, and no other is. That's done for each month, day and weekday among the choices, in each calendar that may be meant, and the other choices don't affect the verdict. It's kept exactly when it has dates, and some day within the margin has the inscribed weekday and lies in the working years. Solar dates get no margin. A kept range runs from the first day that could be meant to the last, and the working years never cut it, so a year alone stays whole. The readings are listed from the earliest, and none twice. If one row covers all that another could be, it keeps all of that row's readings, with the same dates, and leaves unchecked what that row does.
 - **What isn't.** Every other such reading lies in a dropped or an unchecked line, whose reason holds for each year that it covers. A calendar gets a line of its own exactly when no choice allows it. Leaving out the lines that repeat never loses a line's words.
 - **The reasons.** A weekday is only called wrong if no day within the margin has it, and a day is only said not to exist if its month is too short. A reading is only too early or too late if every day that it could mean is, and then so is every year before or after it. One that the solar table doesn't settle is only dropped if no table that the program accepts could put it in the working years.
 - **The summary.** The status follows from the number of readings kept and unchecked, as in the table above. The catalog's `earliest` and `latest` are the first and last days of all the kept ranges, or blank if there are none.
