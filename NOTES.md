@@ -1,19 +1,20 @@
 # Notes
 
 ## Open questions
-- Does a repeated choice count toward the four? For now it does, so `1 or 2 or 3 or 4 or 4` is a mistake.
-- Should a line that's too early or too late name its weekday? For now it doesn't. So with two weekdays, at the edge of the working years, one Hijri date may be both kept (for one weekday) and dropped (for the other).
+- Should the label of a year alone leave out a Western year that's outside the working years? You asked for labels to leave those out, but SPEC.md and rule 3 say that a year alone always becomes a full range, and none of your examples cuts one. For now rule 3 wins. So Reza Abbasi's 1045 is `1045 AH / 1635–1636`, though his Rajab 1045 is `1045 AH / 1635`.
 
 ## Rules that must always hold
 1. A reading that could be the painting's true date is never dropped, and its range holds that date.
 2. A reading is only kept if it can fall on the inscribed weekday, within the painter's working years.
-3. A year alone becomes its full range, from its first day to its last, even across two Western years or past the end of the working years.
+3. A year alone becomes its full range, from its first day to its last, even across two Western years or past the end of the working years. That holds on its label too.
 4. A lunar weekday is only called wrong if no day within the margin has it. A solar date gets no margin.
 5. A solar date that the table doesn't settle is never given a Western date.
 6. Every year that the cell could stand for is accounted for: it's kept, or I'm told why not.
 7. A mistake in my files is pointed out, and never turned into a date. That includes a leap pattern, a working year or a solar new year day outside the limits in README.md.
 8. A row with lost digits or choices keeps exactly the readings that I'd get by entering everything that it could be as rows of their own, each once and with the same dates. If any of those rows would leave a reading unchecked, so does this one.
 9. A row with no lost digit, no zero to supply and no choices is answered as it was before those were allowed, word for word.
+10. A label names every Hijri year that fits, each once, and no other.
+11. `--labels` changes no other column, and without it every answer is as before.
 
 ## Other rules
 - Western dates are Gregorian throughout, in the solar table too.
@@ -22,6 +23,7 @@
 - A year of three places that begins with 1, or with a lost digit, may also be a whole year with one zero left out after that 1. So 145 may be 1045, but 245 is never 2045, and 15 is never 1005.
 - A kept year that no choice reaches without a zero has "a zero is supplied in the year" as its first remark.
 - A reading is one calendar, year, month, day and weekday. It counts once, however it's reached, and the order of the choices makes no difference.
+- A repeated choice counts toward the four, so `1 or 2 or 3 or 4 or 4` is a mistake.
 - Any white space will do on each side of `or`, and `یا` may be typed with the Arabic `ي`.
 - The margin counts at the edges of the working years, as well as for weekdays. It also lets a 29-day lunar month have a 30th, which gets all of the margin and no remark.
 - A gap in the solar table is never filled, even when its neighbors leave only one choice.
@@ -40,7 +42,10 @@
 - A solar day that no year has, such as 31 Esfand, is dropped whether or not its year is in the table.
 - Only its year rules out any other solar reading that the table doesn't settle. One of the year Y is unchecked if the working years include Y + 621 or Y + 622, whatever its month or weekday.
 - Neighboring readings that are all too early, all too late or all missing from the solar table share one line, within one calendar, month, day and weekday. The neighbors are all the years that the cell stands for, in order, and "7 years not in the solar table" counts only those.
+- A line that's too early or too late names no weekday. So with two weekdays, at the edge of the working years, one Hijri date may be both kept (for one weekday) and dropped (for the other).
 - The readings that fit are listed from the earliest, whatever their calendar. On a tie, lunar comes first, and then the earlier Hijri date.
 - The unchecked lines, and the dropped ones, go lunar before solar, and then by the first year that each covers, the month, the day and the weekday (from Monday). A line that repeats an earlier one word for word is left out.
 - The line that drops a whole calendar comes last, and only if no choice allows that calendar.
 - In the catalog, a cell that a spreadsheet would run as a formula gets a leading apostrophe.
+- A label leaves out any Western year that's outside the working years, unless it's for a year alone. An unknown painter's working years end with this year, here too.
+- A year is alone if it has no month and no weekday, even if it's shortened or worn, or has choices. Its label keeps all of its margin.
