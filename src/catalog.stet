@@ -5,11 +5,19 @@ import ./dating { Dating, Kept, distinct_texts }
 import ./days { Day }
 import ./entries { Entry }
 
-pub fn header() -> Text {
-  line(["id", "painter", "status", "catalog_date", "earliest", "latest", "unchecked", "dropped"])
+pub fn header(has_label: Bool) -> Text {
+  var names: List<Text> = [
+    "id", "painter", "status", "catalog_date", "earliest", "latest", "unchecked", "dropped",
+  ]
+  if has_label { names.push("label") }
+  line(names)
 }
 
-pub fn row(entry: Entry, dating: Dating) -> Text { line(cells_of(entry, dating)) }
+pub fn row(entry: Entry, dating: Dating, take label: Text? = none) -> Text {
+  var cells = cells_of(entry, dating)
+  if label is some(text) { cells.push(text) }
+  line(cells)
+}
 
 // These are positions in the header.
 const earliest = 4

@@ -10,6 +10,7 @@ import ./calendar_file { BadCalendars }
 import ./catalog
 import ./dating
 import ./entries
+import ./labels
 import ./painters { Painters }
 import ./report
 import ./sheet { Mistakes }
@@ -20,6 +21,7 @@ data Options {
   calendars: cli.File,     // JSON with the leap pattern, margin, month lengths and solar new years
   painters: cli.File?,     // CSV with painter, from and to, in Western years
   catalog: Bool,           // print catalog rows as CSV, in place of the report
+  labels: Bool,            // print the catalog, with a last column for each painting's wall label
 }
 
 Options is cli.Cli { inscriptions as "INSCRIPTIONS" }
@@ -43,11 +45,13 @@ fn run(options: Options) {
   this_year = time.date(Clock.now()).year
 
   io.with_stdout(add => {
-    if options.catalog { add(catalog.header()) }
+    if options.catalog or options.labels { add(catalog.header(has_label: options.labels)) }
     for index, entry in all_entries {
       working = entry.working_years(this_year)
       dated = dating.date(entry.inscription, working, calendars)
-      if options.catalog {
+      if options.labels {
+        add(catalog.row(entry, dated, labels.label(dated, working.days())))
+      } else if options.catalog {
         add(catalog.row(entry, dated))
       } else {
         if index > 0 { add("\n") }
