@@ -116,7 +116,7 @@ test "a reader that goes away ends the tool with 141" with scenarios {
   })
 }
 
-test "the report and the catalog are those of a model that counts off days" (seed: u64)
+test "the report, catalog and labels are those of a model that counts off days" (seed: u64)
     with scenarios {
   with_rows("", () => {
     case = cases.some_case(seed, time.date(Clock.now()).year)
@@ -127,6 +127,10 @@ test "the report and the catalog are those of a model that counts off days" (see
 
     expect run_command(usual) == CommandResult { stdout: expected.paragraphs.join("\n") }
     expect csv.rows(run_command("--catalog {usual}").stdout, ',')[1..] == expected.catalog_rows
+
+    labeled = csv.rows(run_command("--labels {usual}").stdout, ',')[1..]
+    expect labeled.map(cells => copy cells[..8]) == expected.catalog_rows
+    expect labeled.map(cells => cells[8..].join("|")) == expected.labels
   })
 }
 

@@ -15,7 +15,14 @@ type Outcome =
   | unlisted
   | unfinished(Text)
 
-data Fit { text: Text, remarks: List<Text>, first: Int, last: Int }
+data Fit {
+  text: Text,
+  remarks: List<Text>,
+  first: Int,
+  last: Int,
+  hijri_year: Text,
+  label_years: List<Int>,
+}
 
 // Each item goes with the first year that it covers.
 data Found {
@@ -51,7 +58,7 @@ fn lunar_outcome(tables: Tables, row: Single, year: Int) -> Outcome {
   }
 
   date = hijri(row, "AH", year)
-  if not days.is_empty() { return dated_outcome(row, date, days, tables.margin) }
+  if not days.is_empty() { return dated_outcome(row, "AH", year, days, tables.margin) }
   if date_of(next_new_year - 1 + tables.margin).year < row.from { return :early(date, "") }
   if date_of(new_year - tables.margin).year > row.to { return :late(date, "") }
   :impossible("{date}: that month has {month_length(row, tables.lunar_lengths, is_leap)} days")
@@ -78,7 +85,7 @@ fn solar_outcome(tables: Tables, row: Single, year: Int) -> Outcome {
     } else if answers[0].is_empty() {
       undated = :impossible("{date}: that month has {lengths[11]} days")
     } else {
-      return dated_outcome(row, date, answers[0], 0)
+      return dated_outcome(row, "SH", year, answers[0], 0)
     }
   }
 
@@ -94,7 +101,8 @@ fn solar_outcome(tables: Tables, row: Single, year: Int) -> Outcome {
   undated
 }
 
-fn dated_outcome(row: Single, date: Str, reckoned: [Int], margin: Int) -> Outcome {
+fn dated_outcome(row: Single, era: Str, year: Int, reckoned: [Int], margin: Int) -> Outcome {
+  date = hijri(row, era, year)
   var sighted = List<Int>()
   for day in reckoned[0] - margin..=reckoned[reckoned.size - 1] + margin { sighted.push(day) }
   meant = sighted.filter(day => row.weekday == "" or row.weekday == weekday_of(day))
@@ -120,7 +128,18 @@ fn dated_outcome(row: Single, date: Str, reckoned: [Int], margin: Int) -> Outcom
     remarks: remarks(row, reckoned, if row.weekday == "" { reckoned } else { meant[..] }),
     first: meant[0],
     last: meant[meant.size - 1],
+    hijri_year: "{year} {era}",
+    label_years: label_years(row, meant),
   })
+}
+
+// The Western years of the days that could be meant. Only a year alone keeps those in which the
+// painter didn't work.
+fn label_years(row: Single, meant: [Int]) -> List<Int> {
+  var years = meant.map(day => Int(date_of(day).year))
+  years.dedup()
+  if row.month != 0 or row.weekday != "" { years.retain(year => row.from <= year <= row.to) }
+  years
 }
 
 fn western(row: Single, reckoned: [Int], meant: [Int], margin: Int) -> Text {
@@ -297,7 +316,26 @@ table status(fits: Int, unchecked: Int) -> Str {
   _ | _ => "provisional"
 }
 
-pub data Printed { paragraphs: List<Text> = [], catalog_rows: List<List<Text>> = [] }
+fn label(fits: [Fit], title: Str) -> Text {
+  var hijri_years = List<Text>()
+  for fit in fits { hijri_years.push_unique(fit.hijri_year) }
+
+  parts = hijri_years.map(hijri_year => {
+    years =
+      fits.filter(fit => fit.hijri_year == hijri_year).flat_map(fit => fit.label_years).sorted()
+    var ends: List<Text> = ["{years[0]}"]
+    ends.push_unique("{years[years.size - 1]}")
+    "{hijri_year} / {ends.join("–")}"
+  })
+
+  parts.join(" or ") + if title == "provisional" { " (provisional)" } else { "" }
+}
+
+pub data Printed {
+  paragraphs: List<Text> = [],
+  catalog_rows: List<List<Text>> = [],
+  labels: List<Text> = [],
+}
 
 pub fn printed_for(case: Case) -> Printed {
   var printed = Printed {}
@@ -326,6 +364,8 @@ pub fn printed_for(case: Case) -> Printed {
       unchecked.join("; "),
       dropped.join("; "),
     ])
+
+    printed.labels.push(label(fits, title))
   }
 
   printed

@@ -17,6 +17,11 @@ header=id,painter,year,month,day,weekday,calendar
 "$PROGRAM" --catalog --calendars calendars.json --painters painters.csv many.csv > catalog.csv
 [ "$(grep -c ',"dated","1045 AH / 17 June 1635 to 4 June 1636 ' catalog.csv)" = 100000 ]
 
+# Labels leave the other columns as they are, to the byte.
+"$PROGRAM" --labels --calendars calendars.json --painters painters.csv many.csv > labels.csv
+[ "$(grep -c ',"1045 AH / 1635–1636"$' labels.csv)" = 100000 ]
+sed 's/,[^,]*$//' labels.csv | cmp - catalog.csv
+
 # A weekday alone fits every year, apart from the last solar one, whose end the table doesn't give.
 printf '%s\nA,Everyone,,,,Friday,\n' $header > vague.csv
 "$PROGRAM" --calendars calendars.json --painters painters.csv vague.csv > report
@@ -30,6 +35,12 @@ printf '%s\nA,Everyone,,%s,%s,%s,\n' $header 'Rabi or Jumada or 1 or 2' '1 or 2 
 "$PROGRAM" --calendars calendars.json --painters painters.csv worn.csv > report
 [ "$(grep -c '^  fits .* AH / ' report)" = $((9000 * 6 * 4 * 4)) ]
 [ "$(grep -cE '^  (fits|dropped) .* SH ' report)" = $((9000 * 2 * 4 * 4)) ]
+
+# Its label names each year of both calendars once.
+"$PROGRAM" --labels --calendars calendars.json --painters painters.csv worn.csv > labels.csv
+tail -n 1 labels.csv | tr , '\n' | tail -n 1 | grep -oE '[0-9]+ [AS]H' > years
+[ "$(wc -l < years)" -eq 18000 ]
+[ "$(sort -u years | wc -l)" -eq 18000 ]
 
 code=0
 "$PROGRAM" --calendars calendars.json --painters many.csv many.csv > report 2> errors || code=$?
