@@ -2,29 +2,60 @@
 import time
 import ./calendars { Calendar }
 import ./dating { Dating, Kept }
-import ./days { Span }
+import ./days { Day, Span }
 import ./months { Year }
+import ./readings { WorkingYears }
 
 data HijriYear { calendar: Calendar, year: Year }
 
 // As in "1310 AH / 1892 or 1310 SH / 1931–1932".
 pub fn label(dating: Dating, working: Span) -> Text {
-  require all_overlap(dating.kept, working)
+  proved require all_overlap(dating.kept, working)
+
+  claim result.is_empty() == dating.kept.is_empty()
 
   parts = parts_of(dating.kept, working)
     .map((hijri, span) => "{hijri.year} {hijri.calendar.era} / {western_years(span)}")
+  prove if dating.kept.size > 0 { parts.size > 0 and parts[0].size > 0 }
   caveat = if dating.status() is :provisional { " (provisional)" } else { "" }
   "{parts.join(" or ")}{caveat}"
 }
 
-pub fn all_overlap(all: [Kept], working: Span) -> Bool {
-  all.all(kept => kept.fit.possible.side_of(working) is none)
+pub spec fn all_overlap(all: [Kept], working: Span) -> Bool {
+  every kept in all { kept.fit.possible.side_of(working) is none }
 }
 
-// The days that each Hijri year's part stands for, in the order of their first readings. One
-// year's readings needn't be neighbors, since another year's may fall between them.
+// The days that each Hijri year's part stands for. One year's readings needn't be neighbors, since
+// another year's may fall between them.
 fn parts_of(all: [Kept], working: Span) -> Map<HijriYear, Span> {
-  require all_overlap(all, working)
+  proved require all_overlap(all, working)
+
+  // Every Hijri year that fits has a part, and no other does.
+  claim every hijri: HijriYear {
+    result.has(hijri) == any kept in all { is_of(kept, hijri) }
+  }
+
+  claim result.is_empty() == all.is_empty()
+
+  // The parts are in the order of their first readings.
+  claim every later in 0..result.size, earlier in 0..later, at in 0..all.size {
+    if is_of(all[at], result.key_at(later)) {
+      any kept in all[..at] { is_of(kept, result.key_at(earlier)) }
+    }
+  }
+
+  // A part holds each day that may be shown for any of its readings, and so the true date.
+  claim every hijri, span in result {
+    every kept in all, day: Int {
+      if is_of(kept, hijri) and may_show(kept, working, day) { span.has(day) }
+    }
+  }
+
+  // It begins and ends on such days, so only a year alone reaches outside the working years.
+  claim every hijri, span in result {
+    (any kept in all { is_of(kept, hijri) and may_show(kept, working, span.first) })
+      and any kept in all { is_of(kept, hijri) and may_show(kept, working, span.last) }
+  }
 
   var parts = Map<HijriYear, Span>()
   for kept in all {
@@ -34,6 +65,15 @@ fn parts_of(all: [Kept], working: Span) -> Map<HijriYear, Span> {
   }
 
   parts
+}
+
+spec fn is_of(kept: Kept, hijri: HijriYear) -> Bool {
+  kept.version.calendar == hijri.calendar and kept.year == hijri.year
+}
+
+spec fn may_show(kept: Kept, working: Span, day: Int) -> Bool {
+  is_year_alone = kept.version.part == :whole_year and kept.version.weekday == none
+  kept.fit.possible.has(day) and (working.has(day) or is_year_alone)
 }
 
 fn hijri_year(kept: Kept) -> HijriYear {
@@ -50,7 +90,16 @@ fn shown_days(kept: Kept, working: Span) -> Span {
 }
 
 fn western_years(span: Span) -> Text {
-  first = time.Date.from_day_number(span.first).year
-  last = time.Date.from_day_number(span.last).year
+  first = western_year(span.first)
+  last = western_year(span.last)
   if first == last { "{first}" } else { "{first}–{last}" }
+}
+
+fn western_year(day: Day) -> time.Year {
+  // A day is in the working years exactly when the year that's shown for it is one of them.
+  claim every working: WorkingYears {
+    working.days().has(day) == (working.from <= result <= working.to)
+  }
+
+  time.Date.from_day_number(day).year
 }
