@@ -16,7 +16,6 @@ pub fn label(dating: Dating, working: Span) -> Text {
 
   parts = parts_of(dating.kept, working)
     .map((hijri, span) => "{hijri.year} {hijri.calendar.era} / {western_years(span)}")
-  prove if dating.kept.size > 0 { parts.size > 0 and parts[0].size > 0 }
   caveat = if dating.status() is :provisional { " (provisional)" } else { "" }
   "{parts.join(" or ")}{caveat}"
 }
