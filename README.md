@@ -27,6 +27,15 @@ A reading is one calendar, year, month, day and weekday.
 
 The exit code is 0 whatever the statuses, 1 for mistakes in a file, 2 for a wrong command line or an unreadable file, and 3 if output was lost. After a mistake, nothing is dated.
 
+## Wall labels
+`--labels` prints the catalog with one more column at the end, `label`, as in `1039 AH / 1630` or `1040 AH / 1630–1631`. Adding `--catalog` changes nothing.
+
+- The Western years are those of the first and last days that could be meant. The margin and the weekday count as they do for `earliest` and `latest`.
+- A Western year outside the painter's working years is left out, so Reza Abbasi's Rajab 1045 is `1045 AH / 1635`. The other columns keep their dates.
+- A year alone, with no month or weekday, is the exception, since it always keeps its full range. His 1045 is `1045 AH / 1635–1636`.
+- Readings of one Hijri year and calendar share a part, from the first Western year of any of them to the last. The parts are in the order of their first readings, as in `1310 AH / 1892 or 1310 SH / 1931`.
+- If the status is provisional, the label ends in ` (provisional)`. If nothing fits, it's blank.
+
 ## The files
 The files in example/ are samples, so check their tables before you rely on them. The CSV files are UTF-8, need all of their columns, and may have others. Their digits may be Western, Persian or Arabic.
 
@@ -64,6 +73,7 @@ Proved, for all inputs:
 - **What isn't.** Every other such reading lies in a dropped or an unchecked line, whose reason holds for each year that it covers. A calendar gets a line of its own exactly when no choice allows it. Leaving out the lines that repeat never loses a line's words.
 - **The reasons.** A weekday is only called wrong if no day within the margin has it, and a day is only said not to exist if its month is too short. A reading is only too early or too late if every day that it could mean is, and then so is every year before or after it. One that the solar table doesn't settle is only dropped if no table that the program accepts could put it in the working years.
 - **The summary.** The status follows from the number of readings kept and unchecked, as in the table above. The catalog's `earliest` and `latest` are the first and last days of all the kept ranges, or blank if there are none.
+- **Labels.** A label has one part for each Hijri year and calendar that fits, and no other, in the order of their first readings. It's blank exactly when nothing fits. A part stands for the days from the first to the last that lie both in one of its readings' ranges and in the working years. For a year alone, it stands for the whole range. Each of those two days is given its own Western year.
 - No index or arithmetic can crash the program. It stops on purpose in five places, for a bug of its own or a clock set before 622.
 
 Checked on every run, as the calendars are read:
@@ -75,6 +85,7 @@ Only tested:
 - Reading the files, splitting a cell into choices, recognizing names, refusing mistakes in the CSV files (such as an early working year with no `CE`), and the years allowed for an unknown painter.
 - The order of the unchecked and dropped lines, and of two kept readings that begin on the same day.
 - The words, dates and counts of years in each line, the remarks (such as the one on a supplied zero), and the printing of the report and the catalog.
+- Writing a label's parts as text, its `(provisional)`, and that `--labels` changes no other column.
 - That a reading with no date is dropped when its whole year is outside the working years. The proofs would also allow a solar one to be left unchecked.
 
-The main test runs the program on made-up files, and compares all of the report and the catalog with a model that counts off days (src/model.tests). It varies the epoch, the leap pattern, the month lengths, the margin, the gaps in the solar table and every column of an inscription, with lost digits, zeros left out and choices. The model follows the same reading of the spec, so it can't show that the rules in NOTES.md are the right ones. Another test enters everything that a worn row could be as rows of their own, and compares the catalogs.
+The main test runs the program on made-up files, and compares all of the report, the catalog and the labels with a model that counts off days (src/model.tests). It varies the epoch, the leap pattern, the month lengths, the margin, the gaps in the solar table and every column of an inscription, with lost digits, zeros left out and choices. The model follows the same reading of the spec, so it can't show that the rules in NOTES.md are the right ones. Another test enters everything that a worn row could be as rows of their own, and compares the catalogs.
