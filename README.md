@@ -64,17 +64,19 @@ Scribes leave out the dot that is zero. So a year of three places that begins wi
 These limits catch slips, and can't show that a table is right. A pattern that passes may still be days out: 3 in 8 is eight days later than 11 in 30 by 1630.
 
 ## What's proved, and what's only tested
-The proofs begin once the files have been read, and end before the answers are put into words.
+The proofs begin once the files have been read and a row's working years have been found. They end before the answers are put into words.
 
 Proved, for all inputs:
 - **Lunar dates.** Each year, month and day gets the days that the epoch, the leap pattern and the month lengths give it. Years follow one another with no gap or overlap, and every month has 29 or 30 days. Over any whole cycle of a pattern that's accepted, the average year has from 354.36 to 354.38 days. With a margin, any month may have a 30th.
-- **Solar dates.** A table is only used if each of its years begins from 19 to 23 March. Each date is counted from its year's new year day, and is right for any length that the table allows that year. A year that isn't in the table gets no dates, and adding to the table never changes a date that it gave. The table is asked for a year only if the date is counted from it, or is the end of the year before.
-- **What's kept.** Every year up to 9000 that any choice could stand for, with its lost digits or a supplied zero, is judged, and no other is. That's done for each month, day and weekday among the choices, in each calendar that may be meant, and the other choices don't affect the verdict. It's kept exactly when it has dates, and some day within the margin has the inscribed weekday and lies in the working years. Solar dates get no margin. A kept range runs from the first day that could be meant to the last, and the working years never cut it, so a year alone stays whole. The readings are listed from the earliest, and none twice. If one row covers all that another could be, it keeps all of that row's readings, with the same dates, and leaves unchecked what that row does.
-- **What isn't.** Every other such reading lies in a dropped or an unchecked line, whose reason holds for each year that it covers. A calendar gets a line of its own exactly when no choice allows it. Leaving out the lines that repeat never loses a line's words.
-- **The reasons.** A weekday is only called wrong if no day within the margin has it, and a day is only said not to exist if its month is too short. A reading is only too early or too late if every day that it could mean is, and then so is every year before or after it. One that the solar table doesn't settle is only dropped if no table that the program accepts could put it in the working years.
+- **Solar dates.** A table is only used if each of its years begins from 19 to 23 March. Each date is counted from its year's new year day, and is right for any length that the table allows that year. A year that isn't in the table gets no dates, and adding to the table never changes a date that it gave. A date needs only its own year in the table, and the next one too if it depends on where the year ends.
+- **What's tried.** Every year up to 9000 that the digits could stand for is tried, with its lost digits or a supplied zero, and no other is. Each is tried with every month, day and weekday among the choices, in each calendar that may be meant.
+- **What's kept.** A reading is kept exactly when its calendar can date it, and some day within the margin has the inscribed weekday and lies in the working years. Solar dates get no margin. Its range runs from the first day that could be meant to the last. The working years never cut that range, so a year alone stays whole. The readings are listed from the earliest, and none twice.
+- **More doubt loses nothing.** If one row covers all that another could be, it keeps all of that row's readings, with the same dates, and leaves unchecked what that row does.
+- **What isn't kept.** Every other reading that's tried is covered by a dropped or an unchecked line, whose reason holds for each year that it covers. A whole calendar is dropped exactly when no choice allows it. Lines with the same words are given once.
+- **The reasons.** A weekday is only called wrong if no day within the margin has it, and a day is only said not to exist if its month is too short. A reading is only called too early if every day that it could mean is, and then the same date in every earlier year is too. The same goes for too late. A reading that the solar table doesn't settle is only dropped if no table that the program accepts could put it in the working years.
 - **The summary.** The status follows from the number of readings kept and unchecked, as in the table above. The catalog's `earliest` and `latest` are the first and last days of all the kept ranges, or blank if there are none.
-- **Labels.** A label has one part for each Hijri year and calendar that fits, and no other, in the order of their first readings. It's blank exactly when nothing fits. A part stands for the days from the first to the last that lie both in one of its readings' ranges and in the working years. For a year alone, it stands for the whole range. Each of those two days is given its own Western year.
-- No index or arithmetic can crash the program. It stops on purpose in five places, for a bug of its own or a clock set before 622.
+- **Labels.** A label is made from one part for each Hijri year and calendar that fits, and no other, in the order of their first readings. It's blank exactly when nothing fits. A part runs from the first day of its readings to the last, cut at the working years unless it's for a year alone. Those days are proved, and the Western years printed for them are only tested.
+- **Crashes.** No index or arithmetic in the program's own code can crash it. That leaves out the libraries that it uses, such as those that read CSV and JSON. It stops on purpose in five places, for a bug of its own or a clock set before 622.
 
 Checked on every run, as the calendars are read:
 - The leap pattern, the month lengths, the margin and the solar table keep the limits above and the rules in NOTES.md.
@@ -82,10 +84,11 @@ Checked on every run, as the calendars are read:
 
 Only tested:
 - The two lunar epochs, the Western year in which a solar year begins, and the weekday from which the others are counted. These are compared with known dates.
-- Reading the files, splitting a cell into choices, recognizing names, refusing mistakes in the CSV files (such as an early working year with no `CE`), and the years allowed for an unknown painter.
+- Reading the files, splitting a cell into choices, recognizing names, and refusing mistakes in the CSV files (such as an early working year with no `CE`).
+- That a row is dated, and its label cut, by its own painter's working years, or by those allowed for an unknown painter.
 - The order of the unchecked and dropped lines, and of two kept readings that begin on the same day.
 - The words, dates and counts of years in each line, the remarks (such as the one on a supplied zero), and the printing of the report and the catalog.
-- Writing a label's parts as text, its `(provisional)`, and that `--labels` changes no other column.
-- That a reading with no date is dropped when its whole year is outside the working years. The proofs would also allow a solar one to be left unchecked.
+- The text of a label, with its years and its `(provisional)`, and that `--labels` changes no other column.
+- That a solar reading beyond the table is dropped when its whole year is outside the working years. The proofs would also allow it to be left unchecked.
 
 The main test runs the program on made-up files, and compares all of the report, the catalog and the labels with a model that counts off days (src/model.tests). It varies the epoch, the leap pattern, the month lengths, the margin, the gaps in the solar table and every column of an inscription, with lost digits, zeros left out and choices. The model follows the same reading of the spec, so it can't show that the rules in NOTES.md are the right ones. Another test enters everything that a worn row could be as rows of their own, and compares the catalogs.
