@@ -572,3 +572,37 @@ test "a repeated choice counts toward the four" with scenarios {
     },
   )
 }
+
+const ditto_complaint = "a cell runs over several lines, from a \" that may be a ditto mark"
+
+test "ditto marks on two rows running are refused" with scenarios {
+  with_rows("", () => {
+    write_file(
+      "in.csv",
+      """
+        id,album,painter,year,month,day,weekday,calendar
+        A,Gulshan,Reza Abbasi,1039,,,,
+        B,",Reza Abbasi,1020,,,,
+        C,",Reza Abbasi,1041,,,,
+
+        """,
+    )
+    expect_refusal("in.csv:3: {ditto_complaint}")
+  })
+}
+
+test "ditto marks are refused in a last column, and among the painters" with scenarios {
+  with_rows("A,Reza Abbasi,1039,,,,\n", () => {
+    write_file(
+      "p.csv",
+      """
+        painter,from,to,notes
+        Reza Abbasi,1587,1635,Isfahan
+        Muin,1635,1697,"
+        Ali Ashraf,1690,1740,"
+
+        """,
+    )
+    expect_refusal("p.csv:3: {ditto_complaint}")
+  })
+}
