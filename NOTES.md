@@ -15,8 +15,10 @@
 9. A row with no lost digit, no zero to supply and no choices is answered as it was before those were allowed, word for word.
 10. A label names every Hijri year that fits, each once, and no other.
 11. `--labels` changes no other column, and without it every answer is as before.
+12. A ditto mark never silently loses a row, or gives it another's cells.
 
 ## Other rules
+- A ditto mark is looked for in the header too. Any white space or invisible mark may follow it, and its row gets no other complaint. One that leaves the CSV broken, as a single one does, is reported as broken CSV.
 - Western dates are Gregorian throughout, in the solar table too.
 - An unknown painter's limit is 31 December of this year, so that a catalog doesn't change from day to day.
 - A shortened year gives the last digits, so 45 may be 1045 or 1145. A lost digit counts as a place.

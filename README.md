@@ -39,6 +39,8 @@ The exit code is 0 whatever the statuses, 1 for mistakes in a file, 2 for a wron
 ## The files
 The files in example/ are samples, so check their tables before you rely on them. The CSV files are UTF-8, need all of their columns, and may have others. Their digits may be Western, Persian or Arabic.
 
+Don't type `"` as a ditto mark, since CSV takes all that lies between two of them for one cell. In any column of either file, a cell that runs over several lines is a mistake if, spaces aside, it begins with a comma or a line break. Other notes of several lines are allowed. So a note can't begin in that way, and a `"` with other text after it, as in `" same`, isn't caught, and can still swallow the rows up to the next one.
+
 **Inscriptions** (CSV). Leave blank what isn't inscribed, or can't be read at all. A `?` is a mistake.
 
 | Column | Holds |

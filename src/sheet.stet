@@ -32,7 +32,41 @@ pub fn each_row(text: Str, columns: [Str], handle: fn(csv.Reader) fails BadRow) 
     found.push(Mistake { line: e.line, message: "{e.kind.message()}" })
   }
 
+  // A ditto mark garbles its row, so nothing else is said of that one.
+  dittos = ditto_lines(text)
+  found.retain(mistake => not dittos.has(mistake.line))
+  for line in dittos { found.push(Mistake { line, message: ditto_message }) }
+  found.sort_by(mistake => mistake.line)
+
   if not found.is_empty() { fail Mistakes { found } }
+}
+
+const ditto_message = `a cell runs over several lines, from a " that may be a ditto mark`
+
+// The first line of each row that may have a ditto mark. This reads the file without its column
+// names, so as to see the header's cells, and those of a row that's left with too few or too many.
+fn ditto_lines(text: Str) -> Set<Int> {
+  var lines = Set<Int>()
+  if not text.has('"') { return lines }
+
+  var reader = csv.reader(text, ',')
+  while reader.next() catch _ { false } {  // Broken CSV is reported by each_row.
+    if reader.row.any(content => may_follow_a_ditto(content)) { lines.add(reader.line) }
+  }
+
+  lines
+}
+
+// CSV takes a ditto mark for an opening quote. That cell then begins with the comma or the line
+// break that was meant to end it, and runs on to the next mark.
+fn may_follow_a_ditto(content: Str) -> Bool {
+  if not content.has('\n') and not content.has('\r') { return false }
+  for c in content.chars {
+    if c is ',' | '\n' | '\r' { return true }
+    if not c.is_space() and unicode.category(c) is not :format { break }
+  }
+
+  false
 }
 
 pub fn cell(row: csv.Reader, column: Str) -> Str {
