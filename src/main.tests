@@ -606,3 +606,55 @@ test "ditto marks are refused in a last column, and among the painters" with sce
     expect_refusal("p.csv:3: {ditto_complaint}")
   })
 }
+
+test "a bare 1 or 2 beside a Rabi or a Jumada is refused" with scenarios {
+  months = each("Jumada 1 or 2", "۱ یا ربیع الثانی")
+  with_worn_rows(
+    ["A,Reza Abbasi,1040,Jumada,12,Friday,", "B,Reza Abbasi,1040,{months},12,Friday,"],
+    () => {
+      expect_refusal("in.csv:3: \"{months}\" is unclear: write each month's name in full")
+    },
+  )
+}
+
+test "other choices of month stay, as do notes that aren't ditto marks" with scenarios {
+  with_worn_rows([], () => {
+    write_file(
+      "in.csv",
+      """
+        id,painter,year,month,day,weekday,calendar,notes
+        A,Reza Abbasi,1040,Jumada 1 or Jumada 2,12,Friday,,"Signed,
+        and dated"
+        B,Reza Abbasi,1040,Safar or Rabi 1,12,,,", as above"
+        C,Reza Abbasi,1040,Rabi II or 5,12,,lunar,"\"\""
+        D,Reza Abbasi,1040,2 or 3,12,,lunar,
+
+        """,
+    )
+    expect run_command(usual) == CommandResult {
+      stdout: """
+        A (Reza Abbasi, working 1587 to 1635): dated
+          fits       12 Jumada II 1040 AH / Friday 17 January 1631
+                     reckoned as Thursday 16 January 1631, and moved within the margin to match the weekday
+          dropped    12 Jumada I 1040 AH (17 December 1630): a Tuesday, with no Friday within the margin of 2 days
+          dropped    solar readings: the inscription names a lunar month or year
+
+        B (Reza Abbasi, working 1587 to 1635): ambiguous
+          fits       12 Safar 1040 AH / 20 September 1630 (±2 days)
+          fits       12 Rabi I 1040 AH / 19 October 1630 (±2 days)
+          dropped    solar readings: the inscription names a lunar month or year
+
+        C (Reza Abbasi, working 1587 to 1635): ambiguous
+          fits       12 Rabi II 1040 AH / 18 November 1630 (±2 days)
+          fits       12 Jumada I 1040 AH / 17 December 1630 (±2 days)
+          dropped    solar readings: the inscription names a lunar month or year
+
+        D (Reza Abbasi, working 1587 to 1635): ambiguous
+          fits       12 Safar 1040 AH / 20 September 1630 (±2 days)
+          fits       12 Rabi I 1040 AH / 19 October 1630 (±2 days)
+          dropped    solar readings: the inscription names a lunar month or year
+
+        """,
+    }
+  })
+}
