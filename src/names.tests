@@ -1,3 +1,7 @@
+import ./entries
+import ./inscriptions { MonthChoice }
+import ./painters { Painters }
+
 test "every listed spelling leads to its own month or weekday" {
   for index in 0..12 {
     for name in lunar_months[index].split(',') { expect month_named(name) == (:lunar, index + 1) }
@@ -113,6 +117,33 @@ test "the only signs that may stand beside a name are apostrophes and a final pe
     if sign.starts_with(" ") or sign is "'" | "`" | "‘" | "’" { continue }
     expect weekday_named("{sign}shanbeh") is none
     if sign != "." { expect month_named("Safar{sign}") is none }
+  }
+}
+
+// The months that a cell with these choices stands for, unless it's refused.
+fn months_read(choices: [Str]) -> List<MonthChoice>? {
+  text = "id,painter,year,month,day,weekday,calendar\nA,,45,{choices.join(" or ")},,,\n"
+  (entries.parse(text, Painters()) catch _ { return none })[0].inscription.months
+}
+
+test "a number is read as a month of its own, unless it could be the numeral of a name in its cell" {
+  numerals = ["1", "2", "01", "002", "۱", "۲", "١", "٢"]
+  numbers = numerals[..] + ["3", "۴", "5", "6", "7", "8", "9", "10", "11", "12"][..]
+  spellings = [lunar_months[..], shared_names[..], solar_months[..]].flat_map(
+    names => names.flat_map(entry => entry.split(',').list())
+  )
+
+  for other in spellings + numbers {
+    takes_a_numeral =
+      ["Rabi", "Jumada", "Jamadi", "ربیع", "جمادی"].any(stem => other.starts_with(stem))
+    for number in numbers {
+      orders: List<List<Str>> = [[other, number], [number, other], [other, "Rajab", "9", number]]
+      for choices in orders {
+        alone = choices.flat_map(choice => months_read([choice]) else panic("it's a month"))
+        expected = if takes_a_numeral and numerals.has(number) { none } else { alone }
+        expect months_read(choices) == expected
+      }
+    }
   }
 }
 
