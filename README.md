@@ -55,6 +55,8 @@ Don't type `"` as a ditto mark, since CSV takes all that lies between two of the
 
 The year, month, day and weekday may each hold two to four choices, joined by `or` (in any case) or `یا`, with a space on each side, as in `Rajab or Shaban`. Each has to be valid alone. A repeated one adds nothing, and their order makes no difference. A month's name holds for its own calendar only, and a number for both, so `Rajab or Mehr` is never read as Mehr AH. Every combination is a reading, and the row still gets one answer from all of them together.
 
+The number 1 or 2 is a mistake in a month cell that also names a Rabi or a Jumada, since it could be that name's numeral. So in place of `Jumada 1 or 2`, write each name in full, as in `Jumada 1 or Jumada 2` or `Jumada 1 or Safar`.
+
 Scribes leave out the dot that is zero. So a year of three places that begins with 1 may also be a whole year with one zero left out, anywhere after that 1: `139` stands for 1039, 1309 and 1390, as well as 139, 1139 and so on. A lost first digit may be that 1, so `x39` may be 1309. The report remarks on a year that's only reached in this way. No other year gets a zero, and none gets two, so `239` is never 2039, and `15` is never 105 or 1005.
 
 **Painters** (CSV) has `painter`, `from` and `to`. These are Western years from 622 on, and both are included. A year below 1450 could be a Hijri one, so it has to be followed by a space and `CE`, in any case, as in `1380 CE`. Any year may have `CE`, and none may have another word.

@@ -252,6 +252,19 @@ fn some_month(edit rng: Rng, number: Int, column: Str) -> MonthText {
   MonthText { text, calendar, numbers: [number] }
 }
 
+// A bare 1 or 2 is a mistake beside a Rabi or a Jumada, so there it's written as a name.
+fn some_months(edit rng: Rng, number: Int, column: Str) -> List<MonthText> {
+  months = some_numbers(edit rng, number, 12).map(each => some_month(edit rng, each, column))
+  if not months.any(month => month.text.starts_with("Rabi") or month.text.starts_with("Jumada")) {
+    return months
+  }
+
+  months.map(month => {
+    if month.text is not "1" | "2" { return month }
+    MonthText { ..month, text: month_titles("AH")[month.numbers[0] - 1], calendar: "lunar" }
+  })
+}
+
 // Most rows name a date at an edge: of a month, a year, the solar table or the working years.
 fn some_row(edit rng: Rng, tables: Tables, start: Int, painter: Str, this_year: Int) -> Row {
   from = max(622, start - 2 + rng.below(12))
@@ -280,7 +293,7 @@ fn some_row(edit rng: Rng, tables: Tables, start: Int, painter: Str, this_year: 
     to: if is_unknown { this_year } else { to },
     working_cells: "{some_spelling(edit rng, from)},{some_spelling(edit rng, to)}",
     years,
-    months: some_numbers(edit rng, month, 12).map(number => some_month(edit rng, number, calendar)),
+    months: some_months(edit rng, month, calendar),
     days: some_numbers(edit rng, if month == 0 { 0 } else { day }, 32),
     weekdays: some_numbers(edit rng, if has_weekday { 1 + rng.below(7) } else { 0 }, 7)
       .map(number => if number == 0 { "" } else { copy weekday_titles[number - 1] }),

@@ -50,6 +50,10 @@ fn read_inscription(row: csv.Reader) -> Inscription {
   year_choices = choices.split(cell(row, "year")).map(read_year)
   month_texts = choices.split(cell(row, "month"))
   month_choices = month_texts.flat_map(read_month)
+  if has_loose_numeral(month_choices) {
+    fail bad(cell(row, "month"), "is unclear: write each month's name in full")
+  }
+
   day_choices = choices.split(cell(row, "day")).map(read_day)
   if month_choices.is_empty() and not day_choices.is_empty() {
     fail BadRow { message: "a day needs a month" }
@@ -107,6 +111,13 @@ fn read_month(text: Str) -> List<MonthChoice> {
   if names.month_named(text) is some((calendar, month)) { return [MonthChoice { month, calendar }] }
   pair = names.lunar_months_sharing(text) else fail bad(text, "isn't a month")
   pair.map(month => MonthChoice { month, calendar: :lunar })
+}
+
+// In "Jumada 1 or 2", the 2 could be the second Jumada or the second month. The two Rabis and the
+// two Jumadas are the lunar months 3 to 6.
+fn has_loose_numeral(month_choices: [MonthChoice]) -> Bool {
+  month_choices.any(choice => choice.calendar is none and choice.month <= 2)
+    and month_choices.any(choice => choice.calendar == :lunar and 3 <= choice.month <= 6)
 }
 
 fn read_day(text: Str) -> DayOfMonth {

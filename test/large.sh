@@ -30,7 +30,7 @@ grep -q '^  unchecked  9000 SH: the solar table has no new year day for 9001$' r
 
 # The most readings that a row can have: 9,000 years, 8 months, 4 days and 4 weekdays. The margin
 # lets every lunar one fit, and each solar date fits one weekday at most.
-printf '%s\nA,Everyone,,%s,%s,%s,\n' $header 'Rabi or Jumada or 1 or 2' '1 or 2 or 3 or 4' \
+printf '%s\nA,Everyone,,%s,%s,%s,\n' $header 'Rabi or Jumada or 7 or 8' '1 or 2 or 3 or 4' \
   'Mon or Tue or Wed or Thu' > worn.csv
 "$PROGRAM" --calendars calendars.json --painters painters.csv worn.csv > report
 [ "$(grep -c '^  fits .* AH / ' report)" = $((9000 * 6 * 4 * 4)) ]
