@@ -658,3 +658,38 @@ test "other choices of month stay, as do notes that aren't ditto marks" with sce
     }
   })
 }
+
+test "a painter who's listed from two keyboards is listed twice" with scenarios {
+  with_rows("A,حسین,45,,,,lunar\n", () => {
+    write_tables(painters: "حسین,1587,1635\nحسين,1690,1740\n")
+    expect_refusal(`p.csv:3: "حسين" is listed twice`)
+  })
+}
+
+test "a painter is found from either keyboard, and shown as the row spells the name"
+    with scenarios {
+  rows =
+    "A,حسین,1039,Ramadan,12,,\nB,Mu’in Musavvir,1082,Shawwal,15,Monday,\nC,كاظم على,1130,Rajab,,,\n"
+  with_rows(rows, () => {
+    write_tables(painters: "حسين,1587,1635\nMu'in Musavvir,1635,1697\nکاظم علی,1690,1740\n")
+    expect csv.rows(run_command("--catalog {usual}").stdout, ',').map(cells => cells[1])
+      == ["painter", "حسین", "Mu’in Musavvir", "كاظم على"]
+    expect run_command(usual) == CommandResult {
+      stdout: """
+        A (حسین, working 1587 to 1635): dated
+          fits       12 Ramadan 1039 AH / 25 April 1630 (±2 days)
+          dropped    solar readings: the inscription names a lunar month or year
+
+        B (Mu’in Musavvir, working 1635 to 1697): dated
+          fits       15 Shawwal 1082 AH / Monday 15 February 1672
+                     reckoned as Sunday 14 February 1672, and moved within the margin to match the weekday
+          dropped    solar readings: the inscription names a lunar month or year
+
+        C (كاظم على, working 1690 to 1740): dated
+          fits       Rajab 1130 AH / 31 May to 29 June 1718 (±2 days)
+          dropped    solar readings: the inscription names a lunar month or year
+
+        """,
+    }
+  })
+}
