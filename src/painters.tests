@@ -70,3 +70,38 @@ test "nothing else may come before or after a year" {
   expect years_read("CE {year}", "1635") is none
   expect years_read("CE", "1635") is none
 }
+
+// Each entry has the ways to type one letter or sign. A hamza or an accent may be typed apart.
+const typed_forms = [
+  "ی ي ى",
+  "ک ك",
+  "' ‘ ’",
+  "ئ ي\u{654} ی\u{654} ى\u{654}",
+  "a A",
+  "ā Ā a\u{304}",
+  "ه",
+  "ة",
+  "ے",
+  "گ",
+  "ʿ",
+  "ʼ",
+  "`",
+  "-",
+  "\u{200c}",
+]
+
+test "two names are one painter exactly when only their case or their keyboard differs" {
+  name = each("_", "_x", "x_x", "_ _")
+  forms =
+    typed_forms.flat_map(entry => entry.split(' ').map(form => (entry, name.replace("_", form))))
+  for (listed_letter, listed) in forms {
+    file = "painter,from,to\n{listed},1587,1635\n"
+    for (letter, typed) in forms {
+      is_same = letter == listed_letter
+      expect parse(file).working_years(typed)
+        == if is_same { WorkingYears { from: 1587, to: 1635 } } else { none }
+      expect complaints("{file}{typed},1690,1740\n")
+        == if is_same { ["3: \"{typed}\" is listed twice"] } else { [] }
+    }
+  }
+}
