@@ -36,7 +36,6 @@
 - A month's name that contradicts the `calendar` column is a mistake, even as one of several choices.
 - Names of months and weekdays ignore case, accents, spaces, apostrophes, a hyphen between two words and a final period. Any other sign is a mistake, since it may mark a gap or a doubt, as in `[...]shanbeh`, `[Rajab]` or `Rajab?`.
 - A Roman numeral in a month's name has to follow a space or a hyphen.
-- A painter's name ignores case.
 - A painter may be listed only once. An id may repeat, since a painting may have two inscriptions.
 - A leap year is listed only once, and lies within the cycle.
 - Lunar months have 29 or 30 days and add up to 354. Solar months have 29 to 32 and add up to 365. The last month has to stay within those lengths when it gets the leap day.

@@ -61,6 +61,8 @@ Scribes leave out the dot that is zero. So a year of three places that begins wi
 
 **Painters** (CSV) has `painter`, `from` and `to`. These are Western years from 622 on, and both are included. A year below 1450 could be a Hijri one, so it has to be followed by a space and `CE`, in any case, as in `1380 CE`. Any year may have `CE`, and none may have another word.
 
+In both files, a painter's name ignores case, and `ي` and `ى` count as `ی`, `ك` as `ک`, and `‘` and `’` as `'`. Any other difference counts. The answer shows the name as the inscription's row spells it.
+
 **Calendars** (JSON) has two parts. In each, `month_lengths` gives the twelve months of a common year, and a leap day goes at the end of the last, so the lunar list has to end in 29.
 - `lunar` has `leap_years`, which are positions in a cycle of `cycle_years` (30 by default), and `margin_days`, from 0 to 28, for moon sighting. `epoch` is `"friday"` (16 July 622, Julian) unless you give `"thursday"`. The leap years must be from 36% to 38% of the cycle's years, both included, with no rounding. So 11 in 30 and 3 in 8 pass, and 10 or 12 in 30 don't.
 - `solar` has `new_years`, the first day of each year, in Gregorian dates. The solar year Y must begin from 19 to 23 March of Y + 621, both included. The table may have gaps. To know where a year ends, the next year has to be listed too.

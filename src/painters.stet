@@ -9,7 +9,23 @@ pub type Painters { by_name_key: Map<Text, WorkingYears> }
 pub fn Painters.new() -> Painters { Painters { by_name_key: Map() } }
 
 pub fn Painters.working_years(self, name: Str) -> WorkingYears? {
-  try @by_name_key.get(unicode.name_key(name))
+  try @by_name_key.get(name_key(name))
+}
+
+// Ignores case, and which keyboard typed the name. Letters are first parted from their marks, so
+// that the ي within a ئ is treated alike whether its hamza was typed with it or after it.
+fn name_key(name: Str) -> Text {
+  var united = ""
+  for c in unicode.nfd(name).chars {
+    united.push_char(match c {
+      'ي' | 'ى' => 'ی'
+      'ك' => 'ک'
+      '‘' | '’' => '\''
+      else => c
+    })
+  }
+
+  unicode.name_key(united)
 }
 
 pub fn parse(text: Str) -> Painters {
@@ -21,7 +37,7 @@ pub fn parse(text: Str) -> Painters {
 fn Painters.add(edit self, row: csv.Reader) {
   name = cell(row, "painter")
   if name.is_empty() { fail BadRow { message: "the painter has no name" } }
-  key = unicode.name_key(name)
+  key = name_key(name)
   if @by_name_key.has(key) { fail BadRow { message: "\"{name}\" is listed twice" } }
 
   from = western_year(cell(row, "from"))
