@@ -693,3 +693,45 @@ test "a painter is found from either keyboard, and shown as the row spells the n
     }
   })
 }
+
+test "the 30th of a 29-day lunar month is reckoned as its last day" with scenarios {
+  rows = """
+    A,Reza Abbasi,1040,Dhu al-Hijja,30,,
+    B,Reza Abbasi,1040,Dhu al-Hijja,30,Thursday or Friday,
+    C,Shafi,1054,Shawwal,30,,
+    D,Reza Abbasi,1039,Dhu al-Hijja,30,,
+    E,Reza Abbasi,1040,Safar,30 or 29,,
+
+    """
+
+  with_rows(rows, () => {
+    write_tables(painters: "Reza Abbasi,1587,1635\nShafi,1645,1690\n")
+    expect run_command(usual) == CommandResult {
+      stdout: """
+        A (Reza Abbasi, working 1587 to 1635): dated
+          fits       30 Dhu al-Hijja 1040 AH / 29 July 1631 (±2 days)
+          dropped    solar readings: the inscription names a lunar month or year
+
+        B (Reza Abbasi, working 1587 to 1635): dated
+          fits       30 Dhu al-Hijja 1040 AH / Thursday 31 July 1631
+                     reckoned as Tuesday 29 July 1631, and moved within the margin to match the weekday
+          dropped    30 Dhu al-Hijja 1040 AH (29 July 1631): a Tuesday, with no Friday within the margin of 2 days
+          dropped    solar readings: the inscription names a lunar month or year
+
+        C (Shafi, working 1645 to 1690): no fit
+          dropped    30 Shawwal 1054 AH (29 December 1644): before the working years
+          dropped    solar readings: the inscription names a lunar month or year
+
+        D (Reza Abbasi, working 1587 to 1635): dated
+          fits       30 Dhu al-Hijja 1039 AH / 9 August 1630 (±2 days)
+          dropped    solar readings: the inscription names a lunar month or year
+
+        E (Reza Abbasi, working 1587 to 1635): ambiguous
+          fits       29 Safar 1040 AH / 7 October 1630 (±2 days)
+          fits       30 Safar 1040 AH / 7 October 1630 (±2 days)
+          dropped    solar readings: the inscription names a lunar month or year
+
+        """,
+    }
+  })
+}
