@@ -2,7 +2,7 @@
 import ./calendars { Calendar, Calendars }
 import ./days { Day, Side, Span, Weekday, falls_on }
 import ./lunar { Margin }
-import ./months { KnownLength, Part, Placement, Year }
+import ./months { DayOfMonth, KnownLength, Month, Part, Placement, Year }
 import ./solar { Solar }
 
 // What's known of a date, apart from its year and calendar.
@@ -134,6 +134,31 @@ pub fn judge(calendars: Calendars, calendar: Calendar, year: Year, clues: Clues)
 
   side = calendars.outer_bounds(calendar, year).side_of(clues.working) else return undated
   :outside_working_years(side, placement)
+}
+
+// Leaving out the day or the month never loses a lunar date. If a day fits then so does its month,
+// and if a month fits then so does its year, with a range that holds all of the narrower one.
+pub proof fn lunar_dates_nest(
+  calendars: Calendars,
+  year: Year,
+  month: Month,
+  day: DayOfMonth,
+  clues: Clues,
+) {
+  spec of_day = judge(calendars, :lunar, year, Clues { ..clues, part: :day(month, day) })
+  spec of_month = judge(calendars, :lunar, year, Clues { ..clues, part: :month(month) })
+  spec of_year = judge(calendars, :lunar, year, Clues { ..clues, part: :whole_year })
+  claim lies_within(of_day, of_month) and lies_within(of_month, of_year)
+}
+
+spec fn lies_within(narrow: Verdict, wide: Verdict) -> Bool {
+  if narrow is :fits(inner) {
+    wide is :fits(outer)
+      and outer.reckoned.has(inner.reckoned.first)
+      and outer.reckoned.has(inner.reckoned.last)
+      and outer.possible.has(inner.possible.first)
+      and outer.possible.has(inner.possible.last)
+  }
 }
 
 spec fn first_working_day(fit: Fit, clues: Clues) -> Int {
