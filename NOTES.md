@@ -12,10 +12,11 @@
 6. Every year that the cell could stand for is accounted for: it's kept, or I'm told why not.
 7. A mistake in my files is pointed out, and never turned into a date. That includes a leap pattern, a working year or a solar new year day outside the limits in README.md.
 8. A row with lost digits or choices keeps exactly the readings that I'd get by entering everything that it could be as rows of their own, each once and with the same dates. If any of those rows would leave a reading unchecked, so does this one.
-9. A row with no lost digit, no zero to supply and no choices is answered as it was before those were allowed, word for word.
+9. Allowing lost digits, a zero to supply and choices changes no word of the answer for a row that has none of them.
 10. A label names every Hijri year that fits, each once, and no other.
-11. `--labels` changes no other column, and without it every answer is as before.
+11. `--labels` changes no other column, and without it labels have no effect on any answer.
 12. A ditto mark never silently loses a row, or gives it another's cells.
+13. A lunar day's dates lie within its month's, and a month's within its year's, margin included.
 
 ## Other rules
 - A ditto mark is looked for in the header too. Any white space or invisible mark may follow it, and its row gets no other complaint. One that leaves the CSV broken, as a single one does, is reported as broken CSV.
@@ -27,7 +28,7 @@
 - A reading is one calendar, year, month, day and weekday. It counts once, however it's reached, and the order of the choices makes no difference.
 - A repeated choice counts toward the four, so `1 or 2 or 3 or 4 or 4` is a mistake.
 - Any white space will do on each side of `or`, and `یا` may be typed with the Arabic `ي`.
-- The margin counts at the edges of the working years, as well as for weekdays. It also lets a 29-day lunar month have a 30th, which gets all of the margin and no remark.
+- The margin counts at the edges of the working years, as well as for weekdays. It also lets a 29-day lunar month have a 30th, which is reckoned as that month's last day, and gets all of the margin from there. It's a separate reading from the 29th, with no remark of its own. With no margin, it's dropped.
 - A gap in the solar table is never filled, even when its neighbors leave only one choice.
 - Without a weekday, a lunar catalog date is the reckoned range with the margin beside it. With one, it's the first and last such weekday within the margin.
 - A weekday without a day of the month trims a range. It can only drop a reading at the edge of the working years.

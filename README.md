@@ -73,7 +73,7 @@ These limits catch slips, and can't show that a table is right. A pattern that p
 The proofs begin once the files have been read and a row's working years have been found. They end before the answers are put into words.
 
 Proved, for all inputs:
-- **Lunar dates.** Each year, month and day gets the days that the epoch, the leap pattern and the month lengths give it. Years follow one another with no gap or overlap, and every month has 29 or 30 days. Over any whole cycle of a pattern that's accepted, the average year has from 354.36 to 354.38 days. With a margin, any month may have a 30th.
+- **Lunar dates.** Each year, month and day gets the days that the epoch, the leap pattern and the month lengths give it. Years follow one another with no gap or overlap, and every month has 29 or 30 days. Over any whole cycle of a pattern that's accepted, the average year has from 354.36 to 354.38 days. With a margin, any month may have a 30th, which is reckoned as its last day. If a day fits then so does its month, and if a month fits then so does its year, with a range that holds all of the narrower one, margin included.
 - **Solar dates.** A table is only used if each of its years begins from 19 to 23 March. Each date is counted from its year's new year day, and is right for any length that the table allows that year. A year that isn't in the table gets no dates, and adding to the table never changes a date that it gave. A date needs only its own year in the table, and the next one too if it depends on where the year ends.
 - **What's tried.** Every year up to 9000 that the digits could stand for is tried, with its lost digits or a supplied zero, and no other is. Each is tried with every month, day and weekday among the choices, in each calendar that may be meant.
 - **What's kept.** A reading is kept exactly when its calendar can date it, and some day within the margin has the inscribed weekday and lies in the working years. Solar dates get no margin. Its range runs from the first day that could be meant to the last. The working years never cut that range, so a year alone stays whole. The readings are listed from the earliest, and none twice.

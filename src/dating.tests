@@ -103,11 +103,12 @@ test "of two readings that begin on one day, the earlier Hijri date is first" {
     years: [digits("1040"), digits("1039")],
     months: [MonthChoice { month: 1 }, MonthChoice { month: 12 }],
     days: [1, 30],
+    weekdays: [:friday],
     calendar: :lunar,
   }
 
   expect dates(dated(year_end, 1630, 1630))[1..3] == [
-    "30 Dhu al-Hijja 1039 AH / 10 August 1630 (±2 days)",
-    "1 Muharram 1040 AH / 10 August 1630 (±2 days)",
+    "30 Dhu al-Hijja 1039 AH / Friday 9 August 1630",
+    "1 Muharram 1040 AH / Friday 9 August 1630",
   ]
 }

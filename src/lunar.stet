@@ -93,11 +93,12 @@ pub fn Lunar.place(self, year: Year, part: Part) -> Placement {
 
   claim result is not :needs_new_year(_)
 
-  // Every part is where the rules put it, except that with a margin each month has a 30th.
+  // Every part is where the rules put it, except that with a margin each month has a 30th, which
+  // is the eve of the next month.
   claim if part is :day(month, 30) and @rules.margin_days > 0 {
     result is :on(span)
       and span.first == span.last
-      and span.first == months.month_start(new_year, @rules.month_lengths, is_leap, month) + 29
+      and span.first == months.month_start(new_year, @rules.month_lengths, is_leap, month + 1) - 1
   } else {
     months.is_placed(result, part, new_year, @rules.month_lengths, is_leap)
   }
@@ -105,8 +106,9 @@ pub fn Lunar.place(self, year: Year, part: Part) -> Placement {
   layout = @layout(year)
 
   // By sighting, any month may have had a 30th, even one that the pattern makes 29 days long.
+  // It's reckoned as the last day, so that its margin reaches no further than the month's.
   if part is :day(month, 30) and @rules.margin_days > 0 {
-    return :on(days.only(layout.month(month).first + 29))
+    return :on(days.only(layout.month(month).last))
   }
 
   layout.place(part)

@@ -28,7 +28,7 @@ test "the leap day ends the year" {
 
 test "with a margin, a short month may have a 30th, but no month has a 31st" {
   expect Lunar(lunar_rules(0)).place(1045, :day(8, 30)) == :no_such_day(:exactly(29))
-  expect Lunar(lunar_rules(1)).place(1045, :day(8, 30)) == on_day("1636-02-08")
+  expect Lunar(lunar_rules(1)).place(1045, :day(8, 30)) == on_day("1636-02-07")
   expect Lunar(lunar_rules(2)).place(1045, :day(9, 31)) == :no_such_day(:exactly(30))
 }
 

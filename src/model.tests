@@ -54,7 +54,6 @@ fn lunar_outcome(tables: Tables, row: Single, year: Int) -> Outcome {
   var days = named_days(row, new_year, tables.lunar_lengths, is_leap)
   if days.is_empty() and row.day == 30 and tables.margin > 0 {
     days = named_days(Single { ..row, day: 29 }, new_year, tables.lunar_lengths, is_leap)
-      .map(day => day + 1)
   }
 
   date = hijri(row, "AH", year)
