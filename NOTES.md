@@ -1,7 +1,7 @@
 # Notes
 
 ## Open questions
-- Should the label of a year alone leave out a Western year that's outside the working years? You asked for labels to leave those out, but SPEC.md and rule 3 say that a year alone always becomes a full range, and none of your examples cuts one. For now rule 3 wins. So Reza Abbasi's 1045 is `1045 AH / 1635–1636`, though his Rajab 1045 is `1045 AH / 1635`.
+None.
 
 ## Rules that must always hold
 1. A reading that could be the painting's true date is never dropped, and its range holds that date.
@@ -48,6 +48,8 @@
 - The readings that fit are listed from the earliest, whatever their calendar. On a tie, lunar comes first, and then the earlier Hijri date.
 - The unchecked lines, and the dropped ones, go lunar before solar, and then by the first year that each covers, the month, the day and the weekday (from Monday). A line that repeats an earlier one word for word is left out.
 - The line that drops a whole calendar comes last, and only if no choice allows that calendar.
+- Remarks are in the report only, and not in the catalog or a label.
+- A file's last row needs no line ending.
 - In the catalog, a cell that a spreadsheet would run as a formula gets a leading apostrophe.
 - A label leaves out any Western year that's outside the working years, unless it's for a year alone. An unknown painter's working years end with this year, here too.
 - A year is alone if it has no month and no weekday, even if it's shortened or worn, or has choices. Its label keeps all of its margin.

@@ -15,6 +15,8 @@ The report begins:
 
 Add `--catalog` for one CSV row per inscription. Its `earliest` and `latest` enclose every reading that fits, margin included, but not those that are unchecked. All Western dates are Gregorian, even before 1582.
 
+The catalog is plain UTF-8, with no byte-order mark. To use it in a spreadsheet, import it as UTF-8, with its columns as text. Otherwise `±` and Persian names may be garbled, and an id such as `1931.10` may become `1931.1`.
+
 A reading is one calendar, year, month, day and weekday.
 
 | Status | Meaning |
@@ -90,7 +92,7 @@ Checked on every run, as the calendars are read:
 
 Only tested:
 - The two lunar epochs, the Western year in which a solar year begins, and the weekday from which the others are counted. These are compared with known dates.
-- Reading the files, splitting a cell into choices, recognizing names, and refusing mistakes in the CSV files (such as an early working year with no `CE`).
+- Reading the files, splitting a cell into choices, recognizing names, telling whether two names are one painter, and refusing mistakes in the CSV files (such as a ditto mark, `Jumada 1 or 2`, or an early working year with no `CE`).
 - That a row is dated, and its label cut, by its own painter's working years, or by those allowed for an unknown painter.
 - The order of the unchecked and dropped lines, and of two kept readings that begin on the same day.
 - The words, dates and counts of years in each line, the remarks (such as the one on a supplied zero), and the printing of the report and the catalog.

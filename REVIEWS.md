@@ -1,4 +1,5 @@
 # Reviews
+The owner has settled all the questions of these two reviews. README.md and NOTES.md have the rules as they are now.
 
 ## 7 January 2027, after worn inscriptions and wall labels (a641650)
 **No bug found.**
