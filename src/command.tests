@@ -73,3 +73,15 @@ pub fn catalog_of(files: Files, flags: Str = "--catalog") -> List<List<Text>> {
   expect printed == CommandResult { stdout: printed.stdout }
   csv.rows(printed.stdout, ',')
 }
+
+pub fn expect_report(files: Files, report: Str) {
+  expect run_on(files) == CommandResult { stdout: report }
+}
+
+// Expects just this complaint, and no report, catalog or labels.
+pub fn expect_refusal(files: Files, complaint: Str) {
+  for flags in ["", "--catalog", "--labels"] {
+    expect run_on(files, "{flags} {all_files}")
+      == CommandResult { exit_code: 1, stderr: "tarikh: {complaint}\n" }
+  }
+}

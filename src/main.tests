@@ -199,98 +199,6 @@ fn expect_refusal(complaint: Str) {
   }
 }
 
-test "a leap pattern that drifts from the moon is refused" with scenarios {
-  with_rows("A,Reza Abbasi,1039,Ramadan,12,,\n", () => {
-    write_tables(pattern: each(eleven_in_thirty.replace(", 29]", "]"), `"leap_years": [2, 5, 7]`))
-    expect_refusal(
-      `c.json: "lunar": the leap pattern doesn't keep pace with the moon: `
-        + "the leap years must be from 36% to 38% of the cycle's years"
-    )
-  })
-}
-
-test "3 leap years in 8 pass, though they're eight days later than 11 in 30 by 1630"
-    with scenarios {
-  (pattern, date) = each(
-    (eleven_in_thirty, "25 April 1630"),
-    (`"cycle_years": 8, "leap_years": [2, 5, 7]`, "3 May 1630"),
-  )
-
-  with_rows("A,Reza Abbasi,1039,Ramadan,12,,\n", () => {
-    write_tables(pattern)
-    expect run_command(usual) == CommandResult {
-      stdout: """
-        A (Reza Abbasi, working 1587 to 1635): dated
-          fits       12 Ramadan 1039 AH / {date} (±2 days)
-          dropped    solar readings: the inscription names a lunar month or year
-
-        """,
-    }
-  })
-}
-
-test "working years that may be Hijri ones are refused" with scenarios {
-  with_rows("A,Reza Abbasi,25,,,,\n", () => {
-    write_tables(painters: "Reza Abbasi,1000,1045\n")
-    expect_refusal(
-      `p.csv:2: "1000" may be a Hijri year: add CE if it's a Western year from 622 to 1449`
-    )
-  })
-}
-
-test "an early painter's years are given with CE" with scenarios {
-  with_rows("A,Junayd,0798,Rajab,,,\nB,Herat workshop,0853,Shawwal,1,,\n", () => {
-    write_tables(painters: "Junayd,1380 CE,۱۴۱۰ ce\nHerat workshop,1449 CE,1450\n")
-    expect run_command(usual) == CommandResult {
-      stdout: """
-        A (Junayd, working 1380 to 1410): dated
-          fits       Rajab 798 AH / 18 April to 17 May 1396 (±2 days)
-          dropped    solar readings: the inscription names a lunar month or year
-
-        B (Herat workshop, working 1449 to 1450): dated
-          fits       1 Shawwal 853 AH / 26 November 1449 (±2 days)
-          dropped    solar readings: the inscription names a lunar month or year
-
-        """,
-    }
-  })
-}
-
-test "a solar year that begins outside 19 to 23 March is refused" with scenarios {
-  new_years = each(
-    `"1305": "1926-03-09", "1306": "1927-03-09"`,
-    `"1305": "1926-03-18"`,
-    `"1305": "1926-03-24"`,
-    `"1304": "1925-03-21", "1305": "1926-03-09"`,
-  )
-
-  with_rows("A,Workshop,1305,Mehr,1,,\n", () => {
-    write_tables(new_years: new_years)
-    expect_refusal("c.json: solar 1305 must begin from 19 to 23 March 1926")
-  })
-}
-
-test "each limit includes its ends: 9 leap years in 25, and 19 and 23 March" with scenarios {
-  with_rows("A,Workshop,1305,Mehr,1,,\nB,Workshop,1330,Farvardin,1,,\n", () => {
-    write_tables(
-      pattern: `"cycle_years": 25, "leap_years": [2, 5, 8, 11, 13, 16, 19, 22, 24]`,
-      new_years: `"1305": "1926-03-19", "1330": "1951-03-23"`,
-    )
-    expect run_command(usual) == CommandResult {
-      stdout: """
-        A (Workshop, working 1885 to 1955): dated
-          fits       1 Mehr 1305 SH / 21 September 1926
-          dropped    lunar readings: the inscription names a solar month or year
-
-        B (Workshop, working 1885 to 1955): dated
-          fits       1 Farvardin 1330 SH / 23 March 1951
-          dropped    lunar readings: the inscription names a solar month or year
-
-        """,
-    }
-  })
-}
-
 // Runs a test on worn inscriptions, with a solar table that only has 1309 to 1311.
 fn with_worn_rows(rows: [Str], scene: fn()) {
   with_rows("{rows.join("\n")}\n", () => {
@@ -491,40 +399,6 @@ test "a repeated choice counts toward the four" with scenarios {
   )
 }
 
-const ditto_complaint = "a cell runs over several lines, from a \" that may be a ditto mark"
-
-test "ditto marks on two rows running are refused" with scenarios {
-  with_rows("", () => {
-    write_file(
-      "in.csv",
-      """
-        id,album,painter,year,month,day,weekday,calendar
-        A,Gulshan,Reza Abbasi,1039,,,,
-        B,",Reza Abbasi,1020,,,,
-        C,",Reza Abbasi,1041,,,,
-
-        """,
-    )
-    expect_refusal("in.csv:3: {ditto_complaint}")
-  })
-}
-
-test "ditto marks are refused in a last column, and among the painters" with scenarios {
-  with_rows("A,Reza Abbasi,1039,,,,\n", () => {
-    write_file(
-      "p.csv",
-      """
-        painter,from,to,notes
-        Reza Abbasi,1587,1635,Isfahan
-        Muin,1635,1697,"
-        Ali Ashraf,1690,1740,"
-
-        """,
-    )
-    expect_refusal("p.csv:3: {ditto_complaint}")
-  })
-}
-
 test "a bare 1 or 2 beside a Rabi or a Jumada is refused" with scenarios {
   months = each("Jumada 1 or 2", "۱ یا ربیع الثانی")
   with_worn_rows(
@@ -570,41 +444,6 @@ test "other choices of month stay, as do notes that aren't ditto marks" with sce
         D (Reza Abbasi, working 1587 to 1635): ambiguous
           fits       12 Safar 1040 AH / 20 September 1630 (±2 days)
           fits       12 Rabi I 1040 AH / 19 October 1630 (±2 days)
-          dropped    solar readings: the inscription names a lunar month or year
-
-        """,
-    }
-  })
-}
-
-test "a painter who's listed from two keyboards is listed twice" with scenarios {
-  with_rows("A,حسین,45,,,,lunar\n", () => {
-    write_tables(painters: "حسین,1587,1635\nحسين,1690,1740\n")
-    expect_refusal(`p.csv:3: "حسين" is listed twice`)
-  })
-}
-
-test "a painter is found from either keyboard, and shown as the row spells the name"
-    with scenarios {
-  rows =
-    "A,حسین,1039,Ramadan,12,,\nB,Mu’in Musavvir,1082,Shawwal,15,Monday,\nC,كاظم على,1130,Rajab,,,\n"
-  with_rows(rows, () => {
-    write_tables(painters: "حسين,1587,1635\nMu'in Musavvir,1635,1697\nکاظم علی,1690,1740\n")
-    expect csv.rows(run_command("--catalog {usual}").stdout, ',').map(cells => cells[1])
-      == ["painter", "حسین", "Mu’in Musavvir", "كاظم على"]
-    expect run_command(usual) == CommandResult {
-      stdout: """
-        A (حسین, working 1587 to 1635): dated
-          fits       12 Ramadan 1039 AH / 25 April 1630 (±2 days)
-          dropped    solar readings: the inscription names a lunar month or year
-
-        B (Mu’in Musavvir, working 1635 to 1697): dated
-          fits       15 Shawwal 1082 AH / Monday 15 February 1672
-                     reckoned as Sunday 14 February 1672, and moved within the margin to match the weekday
-          dropped    solar readings: the inscription names a lunar month or year
-
-        C (كاظم على, working 1690 to 1740): dated
-          fits       Rajab 1130 AH / 31 May to 29 June 1718 (±2 days)
           dropped    solar readings: the inscription names a lunar month or year
 
         """,
