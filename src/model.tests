@@ -1,5 +1,5 @@
 // A slow model of the whole program, which counts off days one at a time and writes what should be
-// printed. It shares no code with the program. main.tests compares the two.
+// printed. It shares no code with the program. main_generated.tests compares the two.
 import time
 import ./cases { Case, Row, Tables, date_of, month_titles, weekday_titles }
 
