@@ -1,8 +1,8 @@
 // Tests which calendars, painters and CSV the command accepts, and how it refuses the rest.
-import server/scenarios
+import server/scenarios { CommandResult }
 import ./command {
-  Files, catalog_of, eleven_in_thirty, expect_refusal, expect_report, inscriptions_csv,
-  painters_csv, short_calendars, short_calendars_with,
+  Files, all_files, catalog_of, columns, eleven_in_thirty, expect_refusal, expect_report,
+  inscriptions_csv, painters_csv, run_on, short_calendars, short_calendars_with,
 }
 
 // ## The calendars
@@ -36,6 +36,31 @@ test "3 leap years in 8 pass, though they're eight days later than 11 in 30 by 1
   expect_report(files, """
     A (Reza Abbasi, working 1587 to 1635): dated
       fits       12 Ramadan 1039 AH / {date} (±2 days)
+      dropped    solar readings: the inscription names a lunar month or year
+
+    """)
+}
+
+test "a Thursday epoch is a day earlier, and no margin allows no other weekday or 30th"
+    with scenarios {
+  pattern = `"epoch": "thursday", ` + eleven_in_thirty
+  files = Files {
+    calendars: short_calendars_with(pattern, margin_days: 0),
+    inscriptions: inscriptions_csv([
+      "A,Reza Abbasi,1039,Ramaḍān,12,Wednesday or Thursday,",
+      "B,Reza Abbasi,1040 or 1041,ذو الحجة,30,,",
+    ]),
+  }
+
+  expect_report(files, """
+    A (Reza Abbasi, working 1587 to 1635): dated
+      fits       12 Ramadan 1039 AH / Wednesday 24 April 1630
+      dropped    12 Ramadan 1039 AH (24 April 1630): a Wednesday, not a Thursday
+      dropped    solar readings: the inscription names a lunar month or year
+
+    B (Reza Abbasi, working 1587 to 1635): dated
+      fits       30 Dhu al-Hijja 1041 AH / 17 July 1632
+      dropped    30 Dhu al-Hijja 1040 AH: that month has 29 days
       dropped    solar readings: the inscription names a lunar month or year
 
     """)
@@ -77,6 +102,36 @@ test "each limit includes its ends: 9 leap years in 25, and 19 and 23 March" wit
 
     B (Workshop, working 1885 to 1955): dated
       fits       1 Farvardin 1330 SH / 23 March 1951
+      dropped    lunar readings: the inscription names a solar month or year
+
+    """)
+}
+
+test "a gap in the solar table leaves only the dates that depend on it unchecked" with scenarios {
+  new_years = `"1309": "1930-03-21", "1310": "1931-03-22", "1312": "1933-03-21"`
+  files = Files {
+    calendars: short_calendars_with(new_years: new_years),
+    inscriptions: inscriptions_csv([
+      "A,Workshop,1310,Esfand,29 or 30 or 31,,",
+      "B,Workshop,1311,Farvardin,1,,",
+      "C,Workshop,1309,Esfand,30,Saturday or يكشنبه,",
+    ]),
+  }
+
+  expect_report(files, """
+    A (Workshop, working 1885 to 1945): provisional
+      fits       29 Esfand 1310 SH / 20 March 1932
+      unchecked  30 Esfand 1310 SH: the solar table has no new year day for 1311
+      dropped    31 Esfand 1310 SH: that month has at most 30 days
+      dropped    lunar readings: the inscription names a solar month or year
+
+    B (Workshop, working 1885 to 1945): unchecked
+      unchecked  1 Farvardin 1311 SH: the solar table has no new year day for 1311
+      dropped    lunar readings: the inscription names a solar month or year
+
+    C (Workshop, working 1885 to 1945): dated
+      fits       30 Esfand 1309 SH / Saturday 21 March 1931
+      dropped    30 Esfand 1309 SH (21 March 1931): a Saturday, not a Sunday
       dropped    lunar readings: the inscription names a solar month or year
 
     """)
@@ -157,7 +212,43 @@ test "a painter is found from either keyboard, and shown as the row spells the n
     """)
 }
 
+test "an accent counts in a painter's name, though it doesn't in a month's" with scenarios {
+  files = Files {
+    calendars: short_calendars,
+    inscriptions: inscriptions_csv([
+      "A,Reza Abbasi,1039,Ramaḍān,,,",
+      "B,Reza Abbāsi,1039,Ramadan,,,",
+    ]),
+  }
+
+  expect_refusal(files, `in.csv:3: "Reza Abbāsi" isn't among the painters`)
+}
+
 // ## CSV, and ditto marks in it
+
+test "columns come in any order, an id may repeat, and the last row needs no line ending"
+    with scenarios {
+  rows = [
+    "painter,id,calendar,weekday,day,month,year",
+    "Reza Abbasi,=A,lunar,,,,1045",
+    ",,,,,,",
+    "Reza Abbasi,=A,lunar,Friday,,,1045",
+  ]
+
+  files = Files { calendars: short_calendars, inscriptions: rows.join("\r\n") }
+
+  lines: List<Text> = [
+    "id,painter,status,catalog_date,earliest,latest,unchecked,dropped,label",
+    `"'=A","Reza Abbasi","dated","1045 AH / 17 June 1635 to 4 June 1636 (±2 days)"`
+      + `,"1635-06-15","1636-06-06","","solar readings: the inscription names a lunar month or year"`
+      + `,"1045 AH / 1635–1636"`,
+    `"'=A","Reza Abbasi","dated","1045 AH / a Friday from 15 June 1635 to 6 June 1636"`
+      + `,"1635-06-15","1636-06-06","","solar readings: the inscription names a lunar month or year"`
+      + `,"1045 AH / 1635"`,
+  ]
+
+  expect run_on(files, "--labels {all_files}") == CommandResult { stdout: lines.join("\n") + "\n" }
+}
 
 const ditto_complaint = "a cell runs over several lines, from a \" that may be a ditto mark"
 
@@ -184,4 +275,16 @@ test "ditto marks are refused in a last column, and among the painters" with sce
   }
 
   expect_refusal(files, "p.csv:3: {ditto_complaint}")
+}
+
+test "a ditto mark in the header is refused" with scenarios {
+  files = Files {
+    calendars: short_calendars,
+    inscriptions: inscriptions_csv(
+      [`A,Reza Abbasi,1039,,,,,"`, "B,Reza Abbasi,1040,,,,,signed"],
+      header: "{columns},\"",
+    ),
+  }
+
+  expect_refusal(files, "in.csv:1: {ditto_complaint}")
 }

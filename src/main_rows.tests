@@ -143,6 +143,15 @@ test "any name that contradicts the calendar column is a mistake" with scenarios
   expect_refusal(files, `in.csv:3: "Mehr" isn't a lunar month`)
 }
 
+test "the name that contradicts the calendar column is quoted as it was typed" with scenarios {
+  files = Files {
+    calendars: short_calendars,
+    inscriptions: inscriptions_csv(["A,Workshop,1310,7 or Mehr or ربيع,,,solar"]),
+  }
+
+  expect_refusal(files, `in.csv:2: "ربيع" isn't a solar month`)
+}
+
 test "a weekday may settle which Rabi is meant" with scenarios {
   files = Files {
     calendars: short_calendars,
@@ -275,6 +284,40 @@ test "the 30th of a 29-day lunar month is reckoned as its last day" with scenari
     """)
 }
 
+test "the working years bound a row with no year, and the margin counts at their edge"
+    with scenarios {
+  files = Files {
+    calendars: short_calendars,
+    painters: painters_csv(["Reza Abbasi,1587,1635", "Pupil,1630,1631"]),
+    inscriptions: inscriptions_csv([
+      "A,Pupil,,Ramadan,,Friday,",
+      "B,Reza Abbasi,1045,Rajab,23,,",
+      "C,Reza Abbasi,1045,Rajab,23,Monday or Tuesday,",
+    ]),
+  }
+
+  expect_report(files, """
+    A (Pupil, working 1630 to 1631): ambiguous
+      fits       Ramadan 1039 AH / a Friday from 12 April to 10 May 1630
+      fits       Ramadan 1040 AH / a Friday from 4 April to 2 May 1631
+      dropped    Ramadan 1038 AH (24 April to 23 May 1629) and earlier: before the working years
+      dropped    Ramadan 1041 AH (22 March to 20 April 1632) and later: after the working years
+      dropped    solar readings: the inscription names a lunar month or year
+
+    B (Reza Abbasi, working 1587 to 1635): dated
+      fits       23 Rajab 1045 AH / 2 January 1636 (±2 days)
+                 only the margin brings it within the working years
+      dropped    solar readings: the inscription names a lunar month or year
+
+    C (Reza Abbasi, working 1587 to 1635): dated
+      fits       23 Rajab 1045 AH / Monday 31 December 1635
+                 reckoned as Wednesday 2 January 1636, and moved within the margin to match the weekday
+      dropped    23 Rajab 1045 AH (1 January 1636): after the working years
+      dropped    solar readings: the inscription names a lunar month or year
+
+    """)
+}
+
 // ## Choices in any cell
 
 test "a worn inscription is one row of the catalog, from all of its readings" with scenarios {
@@ -344,4 +387,16 @@ test "a repeated choice counts toward the four" with scenarios {
   }
 
   expect_refusal(files, `in.csv:3: "1 or 2 or 3 or 4 or 4" has more than 4 choices`)
+}
+
+test "the Persian for or may have the Arabic ya, but not the dotless one" with scenarios {
+  files = Files {
+    calendars: short_calendars,
+    inscriptions: inscriptions_csv([
+      "A,Reza Abbasi,1039,Rajab يا Shaban,,,",
+      "B,Reza Abbasi,1039,Rajab ىا Shaban,,,",
+    ]),
+  }
+
+  expect_refusal(files, `in.csv:3: "Rajab ىا Shaban" isn't a month`)
 }
