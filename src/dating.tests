@@ -1,5 +1,5 @@
 import time
-import ./helpers { calendars_with_margin, digits, on_day }
+import ./helpers { calendars_with_margin, digits, inscribed_day }
 import ./inscriptions { MonthChoice }
 
 fn dated(inscription: Inscription, from: time.Year, to: time.Year, margin: u8 = 2) -> Dating {
@@ -26,7 +26,7 @@ test "a shortened year alone" {
 }
 
 test "a weekday settles a day, and trims a month" {
-  day = dated(Inscription { ..on_day("45", 9, 12), weekdays: [:wednesday] }, 1600, 1650)
+  day = dated(Inscription { ..inscribed_day("45", 9, 12), weekdays: [:wednesday] }, 1600, 1650)
   expect dates(day) == ["12 Ramadan 1045 AH / Wednesday 20 February 1636"]
   expect day.kept[0].remarks
     == ["reckoned as Tuesday 19 February 1636, and moved within the margin to match the weekday"]
@@ -41,31 +41,31 @@ test "a weekday settles a day, and trims a month" {
 
 test "a day that already has the weekday isn't said to have moved, however wide the margin" {
   tuesday =
-    dated(Inscription { ..on_day("45", 9, 12), weekdays: [:tuesday] }, 1600, 1650, margin: 7)
+    dated(Inscription { ..inscribed_day("45", 9, 12), weekdays: [:tuesday] }, 1600, 1650, margin: 7)
   expect dates(tuesday) == ["12 Ramadan 1045 AH / a Tuesday from 12 to 26 February 1636"]
   expect tuesday.kept[0].remarks.is_empty()
 }
 
 test "a wrong weekday and a missing day are explained" {
-  friday = Inscription { ..on_day("45", 9, 12), weekdays: [:friday] }
+  friday = Inscription { ..inscribed_day("45", 9, 12), weekdays: [:friday] }
   expect dated(friday, 1600, 1650).status() == :no_fit
   expect dated(friday, 1600, 1650).dropped[1].text
     == "12 Ramadan 1045 AH (19 February 1636): a Tuesday, with no Friday within the margin of 2 days"
   expect dated(friday, 1600, 1650, margin: 0).dropped[1].text
     == "12 Ramadan 1045 AH (19 February 1636): a Tuesday, not a Friday"
-  expect dated(on_day("45", 9, 31), 1600, 1650).dropped[1].text
+  expect dated(inscribed_day("45", 9, 31), 1600, 1650).dropped[1].text
     == "31 Ramadan 1045 AH: that month has 30 days"
 }
 
 test "a solar day that no year has is dropped, and not left open" {
-  past_the_end = Inscription { ..on_day("11", 12, 31), calendar: :solar }
+  past_the_end = Inscription { ..inscribed_day("11", 12, 31), calendar: :solar }
   expect dated(past_the_end, 1920, 1940).status() == :no_fit
   expect dated(past_the_end, 1920, 1940).dropped[1].text
     == "31 Esfand 1311 SH: that month has at most 30 days"
 }
 
 test "a reading that only the margin saves says so" {
-  expect dated(on_day("45", 7, 23), 1600, 1635).kept[0].remarks
+  expect dated(inscribed_day("45", 7, 23), 1600, 1635).kept[0].remarks
     == ["only the margin brings it within the working years"]
 }
 

@@ -5,6 +5,7 @@ import ./days { Day, Span }
 import ./inscriptions { Inscription, MonthChoice }
 import ./lunar { Lunar, Margin, Rules }
 import ./months { DayOfMonth, Month }
+import ./sheet { Mistakes }
 import ./solar { Solar, SolarMonths }
 import ./years { YearDigits }
 
@@ -14,12 +15,14 @@ pub fn day(date: Str) -> Day {
 
 pub fn span(first: Str, last: Str) -> Span { Span { first: day(first), last: day(last) } }
 
+pub fn one_day(date: Str) -> Span { span(date, date) }
+
 // Any character but a digit is a lost one.
 pub fn digits(written: Str) -> YearDigits {
   YearDigits { places: written.bytes.map(c => if c.is_digit() { Int(c - '0') } else { none }) }
 }
 
-pub fn on_day(year: Str, month: Month, day_of_month: DayOfMonth) -> Inscription {
+pub fn inscribed_day(year: Str, month: Month, day_of_month: DayOfMonth) -> Inscription {
   Inscription { years: [digits(year)], months: [MonthChoice { month }], days: [day_of_month] }
 }
 
@@ -46,4 +49,10 @@ pub fn short_solar_table() -> Solar {
 
 pub fn calendars_with_margin(margin_days: Margin) -> Calendars {
   Calendars { lunar: Lunar(lunar_rules(margin_days)), solar: short_solar_table() }
+}
+
+// Each mistake that `parse` finds in the sheet, after its line.
+pub fn complaints<T: Owned>(parse: fn(Str) -> T fails Mistakes, text: Str) -> List<Text> {
+  _ = parse(text) catch e { return e.found.map(each => "{each.line}: {each.message}") }
+  []
 }

@@ -1,4 +1,4 @@
-import ./helpers { calendars_with_margin, digits, on_day }
+import ./helpers { calendars_with_margin, digits, inscribed_day }
 import ./inscriptions { Inscription, MonthChoice }
 import ./months { Month }
 import ./readings { WorkingYears }
@@ -55,7 +55,7 @@ test "a year is named once, even if another's readings fall between its own" {
 }
 
 test "a label is provisional if a reading is unchecked, and blank if none fits" {
-  expect label_of(on_day("x005", 7, 1), 1587, 1635) == "1005 AH / 1597 (provisional)"
-  expect label_of(on_day("1005", 7, 1), 1620, 1635) == ""
-  expect label_of(on_day("1005", 7, 1), 1700, 1735) == ""
+  expect label_of(inscribed_day("x005", 7, 1), 1587, 1635) == "1005 AH / 1597 (provisional)"
+  expect label_of(inscribed_day("1005", 7, 1), 1620, 1635) == ""
+  expect label_of(inscribed_day("1005", 7, 1), 1700, 1735) == ""
 }

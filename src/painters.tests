@@ -1,7 +1,4 @@
-fn complaints(text: Str) -> List<Text> {
-  _ = parse(text) catch e { return e.found.map(each => "{each.line}: {each.message}") }
-  []
-}
+import ./helpers { complaints }
 
 test "a sheet is read as a spreadsheet saves it" {
   painters = parse("\u{feff}To, Painter ,from,notes\r\n۱۶۳۵, Reza Abbasi ,1587,\"a, b\"\r\n,,,\r\n")
@@ -11,8 +8,9 @@ test "a sheet is read as a spreadsheet saves it" {
 
 test "every mistake is reported with its line" {
   expect complaints(
+    parse,
     "painter,from,to\nA,1600,1600\na,1,2\n,1600,1610\nB,1610,1600\nC,1600,35\nD,,1600\n"
-      + "E,621 CE,1600\nF,1380 CE,1410\nG,1380 AH,1600\n"
+      + "E,621 CE,1600\nF,1380 CE,1410\nG,1380 AH,1600\n",
   )
     == [
       `3: "a" is listed twice`,
@@ -27,10 +25,10 @@ test "every mistake is reported with its line" {
 }
 
 test "a missing column or a broken row is a mistake" {
-  expect complaints("painter,form,to\nA,1600,1610\n") == ["1: there's no column named from"]
-  expect complaints("painter,from,to\nA,1600\n")
+  expect complaints(parse, "painter,form,to\nA,1600,1610\n") == ["1: there's no column named from"]
+  expect complaints(parse, "painter,from,to\nA,1600\n")
     == ["2: a row has a different number of cells than the header"]
-  expect not complaints("").is_empty()
+  expect not complaints(parse, "").is_empty()
 }
 
 // The working years that these two cells give, unless they're refused.
@@ -100,7 +98,7 @@ test "two names are one painter exactly when only their case or their keyboard d
       is_same = letter == listed_letter
       expect parse(file).working_years(typed)
         == if is_same { WorkingYears { from: 1587, to: 1635 } } else { none }
-      expect complaints("{file}{typed},1690,1740\n")
+      expect complaints(parse, "{file}{typed},1690,1740\n")
         == if is_same { ["3: \"{typed}\" is listed twice"] } else { [] }
     }
   }

@@ -1,4 +1,4 @@
-import ./helpers { calendars_with_margin, digits, on_day }
+import ./helpers { calendars_with_margin, digits, inscribed_day }
 
 fn kept(inscription: Inscription, from: time.Year, to: time.Year) -> List<Text> {
   readings_of(inscription, WorkingYears { from, to }, calendars_with_margin(1))
@@ -14,7 +14,7 @@ test "the working years choose the century" {
 }
 
 test "a weekday or a name chooses the calendar" {
-  new_year = on_day("10", 1, 1)
+  new_year = inscribed_day("10", 1, 1)
   expect kept(new_year, 1890, 1940) == ["1310 AH", "1310 SH"]
   expect kept(Inscription { ..new_year, weekdays: [:tuesday] }, 1890, 1940) == ["1310 AH"]
   expect kept(Inscription { ..new_year, weekdays: [:sunday] }, 1890, 1940) == ["1310 SH"]

@@ -1,3 +1,5 @@
+import ./helpers { complaints }
+
 // The rows that are read, or none if the file is refused.
 fn rows_read(text: Str) -> List<List<Text>>? {
   var rows = List<List<Text>>()
@@ -48,18 +50,14 @@ test "a sheet is read with all of its rows and their own cells, or refused for a
 }
 
 // A row is refused if its first cell is "bad".
-fn complaints(text: Str) -> List<Text> {
+fn read_sheet(text: Str) {
   each_row(text, ["a"], row => {
     if cell(row, "a") == "bad" { fail BadRow { message: "it's bad" } }
-  }) catch e {
-    return e.found.map(each => "{each.line}: {each.message}")
-  }
-
-  []
+  })
 }
 
 test "two marks on one row leave it too short, unless the header has them too" {
-  expect complaints("a,b,c\n1,\",\"\n")
+  expect complaints(read_sheet, "a,b,c\n1,\",\"\n")
     == ["2: a row has a different number of cells than the header"]
   expect rows_read("\",\",c\n\",\",1\n\",\",2\n") == [[",", "1"], [",", "2"]]
 }
@@ -71,15 +69,16 @@ test "a cell that's one line, or begins with anything else, isn't taken for a di
 
 test "a ditto mark is named by its row's first line, even if the row has no other text" {
   row = each("\"one\ntwo\",\"\n2,\"", ",\"\n\"", "1,\" \r2,\"")
-  expect complaints("a,b\n\n{row}\n") == ["3: {ditto_message}"]
+  expect complaints(read_sheet, "a,b\n\n{row}\n") == ["3: {ditto_message}"]
 }
 
 test "ditto marks in different columns aren't just called a row of the wrong length" {
-  expect complaints("a,b\n{each("\",1\n2,\"", "1,\"\n\",2")}\n") == ["2: {ditto_message}"]
+  expect complaints(read_sheet, "a,b\n{each("\",1\n2,\"", "1,\"\n\",2")}\n")
+    == ["2: {ditto_message}"]
 }
 
 test "ditto marks are reported in order among the other mistakes" {
-  expect complaints("a,b\nbad,1\nbad,\"\n2,\"\nbad,3\n4,\"\n5,\"\n6,\"\n") == [
+  expect complaints(read_sheet, "a,b\nbad,1\nbad,\"\n2,\"\nbad,3\n4,\"\n5,\"\n6,\"\n") == [
     "2: it's bad",
     "3: {ditto_message}",
     "5: it's bad",

@@ -1,10 +1,8 @@
-import ./helpers { calendars_with_margin, span }
+import ./helpers { calendars_with_margin, one_day, span }
 
 fn clues(part: Part, weekday: Weekday?, from: Int, to: Int) -> Clues {
   Clues { part, weekday, working: span("{from}-01-01", "{to}-12-31") }
 }
-
-fn only(date: Str) -> Span { span(date, date) }
 
 test "a year alone stays whole, though the painter stopped partway through it" {
   expect judge(calendars_with_margin(2), :lunar, 1045, clues(:whole_year, none, 1600, 1635))
@@ -15,7 +13,7 @@ test "a year alone stays whole, though the painter stopped partway through it" {
 }
 
 test "a lunar weekday may be off by the margin, and no more" {
-  tuesday = only("1636-02-19")
+  tuesday = one_day("1636-02-19")
   on = each(
     (Weekday.sunday, "1636-02-17", 2),
     (:tuesday, "1636-02-19", 0),
@@ -25,7 +23,7 @@ test "a lunar weekday may be off by the margin, and no more" {
   margin = each(0, 1, 2)
   expect judge(calendars_with_margin(margin), :lunar, 1045, clues(:day(9, 12), weekday, 1600, 1650))
     == if days_off <= margin {
-      :fits(Fit { reckoned: tuesday, possible: only(date) })
+      :fits(Fit { reckoned: tuesday, possible: one_day(date) })
     } else {
       :wrong_weekday(tuesday)
     }
@@ -35,7 +33,7 @@ test "a solar weekday has to be exact" {
   calendars = calendars_with_margin(2)
   expect judge(calendars, :solar, 1310, clues(:day(1, 1), :sunday, 1920, 1950)) is :fits(_)
   expect judge(calendars, :solar, 1310, clues(:day(1, 1), :monday, 1920, 1950))
-    == :wrong_weekday(only("1931-03-22"))
+    == :wrong_weekday(one_day("1931-03-22"))
 }
 
 // 23 Rajab 1045 is reckoned as Wednesday, 2 January 1636.
@@ -44,9 +42,9 @@ test "the margin can reach the last working day, unless the weekday says otherwi
   expect judge(calendars, :lunar, 1045, clues(:day(7, 23), none, 1600, 1635)) is :fits(_)
   expect judge(calendars, :lunar, 1045, clues(:day(7, 23), :monday, 1600, 1635)) is :fits(_)
   expect judge(calendars, :lunar, 1045, clues(:day(7, 23), :tuesday, 1600, 1635))
-    == :outside_working_years(:after, :on(only("1636-01-01")))
+    == :outside_working_years(:after, :on(one_day("1636-01-01")))
   expect judge(calendars, :lunar, 1045, clues(:day(7, 24), none, 1600, 1635))
-    == :outside_working_years(:after, :on(only("1636-01-03")))
+    == :outside_working_years(:after, :on(one_day("1636-01-03")))
 }
 
 test "a solar year outside the table is unchecked, unless no new year day could make it fit" {
