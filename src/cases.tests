@@ -67,40 +67,6 @@ pub fn days_of_year(new_year: Int, lengths: [Int], is_leap: Bool) -> List<HijriD
   days
 }
 
-const padded_years = List.filled_by(9000, index => (index + 1).zero_pad(4))
-
-pub fn years_ending_in(digits: Str) -> List<Int> {
-  var years = List<Int>()
-  for index, padded in padded_years {
-    if could_read(digits, padded.last_bytes(digits.size)) { years.push(index + 1) }
-  }
-
-  years
-}
-
-// The years that give these digits when a scribe leaves out one zero after a leading 1.
-pub fn years_with_a_zero(digits: Str) -> List<Int> {
-  var years = List<Int>()
-  if digits.size != 3 { return years }
-  for year in 1000..2000 {
-    whole = "{year}"
-    if [1, 2, 3].any(at => whole[at] == '0' and could_read(digits, whole[..at] + whole[at + 1..])) {
-      years.push(year)
-    }
-  }
-
-  years
-}
-
-// Whether wear could have turned the original into what's seen.
-fn could_read(seen: Str, original: Str) -> Bool {
-  for at, c in seen.bytes {
-    if c != original[at] and c != 'x' and c != 'X' { return false }
-  }
-
-  true
-}
-
 fn pick(edit rng: Rng, choices: [Int]) -> Int { choices[rng.below(choices.size)] }
 
 // Spreads the spare days at random over months of 29, and leaves the last room for a leap day.

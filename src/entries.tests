@@ -86,6 +86,29 @@ test "the digit in a month's name may be Persian or Arabic, like any other" {
   expect entry("M1,,45,Jumada {each("1", "۱", "١")},,,").inscription.months == [lunar(5)]
 }
 
+// The months that a cell with these choices stands for, unless it's refused.
+fn months_read(choices: [Str]) -> List<MonthChoice>? {
+  (entry("A,,45,{choices.join(" or ")},,,") catch _ { return none }).inscription.months
+}
+
+test "a number is read as a month of its own, unless it could be the numeral of a name in its cell" {
+  numerals = ["1", "2", "01", "002", "۱", "۲", "١", "٢"]
+  numbers = numerals[..] + ["3", "۴", "5", "6", "7", "8", "9", "10", "11", "12"][..]
+
+  for other in names.month_spellings() + numbers {
+    takes_a_numeral =
+      ["Rabi", "Jumada", "Jamadi", "ربیع", "جمادی"].any(stem => other.starts_with(stem))
+    for number in numbers {
+      orders: List<List<Str>> = [[other, number], [number, other], [other, "Rajab", "9", number]]
+      for choices in orders {
+        alone = choices.flat_map(choice => months_read([choice]) else panic("it's a month"))
+        expected = if takes_a_numeral and numerals.has(number) { none } else { alone }
+        expect months_read(choices) == expected
+      }
+    }
+  }
+}
+
 test "what can't be read is refused" {
   expect complaint(",,45,,,,") == "the id is blank"
   expect complaint("M1,Rezza,45,,,,") == `"Rezza" isn't among the painters`

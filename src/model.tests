@@ -279,9 +279,43 @@ fn singles_in(row: Row, calendar: Str) -> List<Single> {
   singles
 }
 
+const padded_years = List.filled_by(9000, index => (index + 1).zero_pad(4))
+
+fn years_ending_in(digits: Str) -> List<Int> {
+  var years = List<Int>()
+  for index, padded in padded_years {
+    if could_read(digits, padded.last_bytes(digits.size)) { years.push(index + 1) }
+  }
+
+  years
+}
+
+// The years that give these digits when a scribe leaves out one zero after a leading 1.
+fn years_with_a_zero(digits: Str) -> List<Int> {
+  var years = List<Int>()
+  if digits.size != 3 { return years }
+  for year in 1000..2000 {
+    whole = "{year}"
+    if [1, 2, 3].any(at => whole[at] == '0' and could_read(digits, whole[..at] + whole[at + 1..])) {
+      years.push(year)
+    }
+  }
+
+  years
+}
+
+// Whether wear could have turned the original into what's seen.
+fn could_read(seen: Str, original: Str) -> Bool {
+  for at, c in seen.bytes {
+    if c != original[at] and c != 'x' and c != 'X' { return false }
+  }
+
+  true
+}
+
 fn lists_for(tables: Tables, row: Row) -> Lists {
-  plain = Set.of(row.years.flat_map(digits => cases.years_ending_in(digits)))
-  with_a_zero = Set.of(row.years.flat_map(digits => cases.years_with_a_zero(digits)))
+  plain = Set.of(row.years.flat_map(digits => years_ending_in(digits)))
+  with_a_zero = Set.of(row.years.flat_map(digits => years_with_a_zero(digits)))
   years = plain.union(with_a_zero).keys().sorted()
 
   // The sorts are stable, so each keeps the order that came before it on a tie.

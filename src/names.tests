@@ -1,7 +1,3 @@
-import ./entries
-import ./inscriptions { MonthChoice }
-import ./painters { Painters }
-
 test "every listed spelling leads to its own month or weekday" {
   for index in 0..12 {
     for name in lunar_months[index].split(',') { expect month_named(name) == (:lunar, index + 1) }
@@ -49,10 +45,16 @@ test "a name that's partly lost or in doubt isn't read as a certain one" {
   expect month_named(each("Rabi I[...]", "Jumada […]I", "[Rajab]", "~Rajab", "رجب⸮")) is none
 }
 
-fn all_spellings() -> List<Str> {
-  [lunar_months[..], solar_months[..], weekdays[..]].flat_map(
-    names => names.flat_map(spellings => spellings.split(',').list())
-  )
+fn spellings_in(names: [Str]) -> List<Str> { names.flat_map(name => name.split(',').list()) }
+
+// The names that settle one month or one weekday.
+fn certain_spellings() -> List<Str> {
+  spellings_in(lunar_months) + spellings_in(solar_months) + spellings_in(weekdays)
+}
+
+// Every name that a month cell may hold.
+pub fn month_spellings() -> List<Str> {
+  spellings_in(lunar_months) + spellings_in(shared_names) + spellings_in(solar_months)
 }
 
 fn is_taken_for_another(typed: Str, meant: Str) -> Bool {
@@ -78,7 +80,7 @@ fn slips_in(word: Str) -> List<Text> {
 
 test "a misspelled or abbreviated name is never taken for another" {
   var misread = List<Text>()
-  for name in all_spellings() {
+  for name in certain_spellings() {
     for word in name.words() {
       if word is "I" | "II" | "1" | "2" { continue }  // Another numeral is another month.
       for slip in slips_in(word) {
@@ -94,7 +96,7 @@ test "a misspelled or abbreviated name is never taken for another" {
 test "a name with a marked gap is never taken for another, whatever was lost" {
   gap = each("[...]", "[ ]", "(…)", "...", "…", "--", "—", "*", "_", "?", "\u{fffd}")
   var misread = List<Text>()
-  for name in all_spellings() {
+  for name in certain_spellings() {
     for (first, _) in unicode.char_indices(name) {
       for (at, last) in unicode.char_indices(name[first..]) {
         typed = "{name[..first]}{gap}{name[first + at + last.utf8_size()..]}"
@@ -117,33 +119,6 @@ test "the only signs that may stand beside a name are apostrophes and a final pe
     if sign.starts_with(" ") or sign is "'" | "`" | "‘" | "’" { continue }
     expect weekday_named("{sign}shanbeh") is none
     if sign != "." { expect month_named("Safar{sign}") is none }
-  }
-}
-
-// The months that a cell with these choices stands for, unless it's refused.
-fn months_read(choices: [Str]) -> List<MonthChoice>? {
-  text = "id,painter,year,month,day,weekday,calendar\nA,,45,{choices.join(" or ")},,,\n"
-  (entries.parse(text, Painters()) catch _ { return none })[0].inscription.months
-}
-
-test "a number is read as a month of its own, unless it could be the numeral of a name in its cell" {
-  numerals = ["1", "2", "01", "002", "۱", "۲", "١", "٢"]
-  numbers = numerals[..] + ["3", "۴", "5", "6", "7", "8", "9", "10", "11", "12"][..]
-  spellings = [lunar_months[..], shared_names[..], solar_months[..]].flat_map(
-    names => names.flat_map(entry => entry.split(',').list())
-  )
-
-  for other in spellings + numbers {
-    takes_a_numeral =
-      ["Rabi", "Jumada", "Jamadi", "ربیع", "جمادی"].any(stem => other.starts_with(stem))
-    for number in numbers {
-      orders: List<List<Str>> = [[other, number], [number, other], [other, "Rajab", "9", number]]
-      for choices in orders {
-        alone = choices.flat_map(choice => months_read([choice]) else panic("it's a month"))
-        expected = if takes_a_numeral and numerals.has(number) { none } else { alone }
-        expect months_read(choices) == expected
-      }
-    }
   }
 }
 
