@@ -126,6 +126,20 @@ test "what can't be read is refused" {
   expect complaint("M1,Reza,,,,,") == "there's no year, month or weekday"
 }
 
+test "a row with several mistakes is told of the first, from its id to its calendar" {
+  expect complaint(",Nobody,?,13,0,Fr,julian") == "the id is blank"
+  expect complaint("M1,Nobody,?,13,0,Fr,julian") == `"Nobody" isn't among the painters`
+  expect complaint("M1,,?,13,0,Fr,julian") == `"?" isn't a year of one to four digits`
+  expect complaint("M1,,,Rabi or 2 or 13,0,Fr,julian") == `"13" isn't a month`
+  expect complaint("M1,,,Rabi or 2,0,Fr,solar")
+    == `"Rabi or 2" is unclear: write each month's name in full`
+  expect complaint("M1,,,,0,Fr,julian") == `"0" isn't a day of a month`
+  expect complaint("M1,,,,1,Fr,julian") == "a day needs a month"
+  expect complaint("M1,,,Rajab,1,Fr,{each("julian", "solar")}") == `"Fr" isn't a weekday`
+  expect complaint("M1,,,Rajab or Safar,,,solar") == `"Rajab" isn't a solar month`
+  expect complaint("M1,,,,,,julian") == `"julian" isn't lunar or solar`
+}
+
 test "any text in any cell is read or refused, and never crashes" (column: u8, text: Text) {
   var cells: List<Text> = ["M1", "Reza", "45", "9", "12", "Friday", "lunar"]
   cells[Int(column) % 7] = "\"{text.replace("\"", "\"\"")}\""

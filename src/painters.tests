@@ -31,6 +31,14 @@ test "a missing column or a broken row is a mistake" {
   expect not complaints(parse, "").is_empty()
 }
 
+test "a painter whose row has a ditto mark still counts as listed" {
+  text = "painter,from,to,notes\nA,1600,1610,\"\nB,1600,1610,\"\nA,1700,1710,\n"
+  expect complaints(parse, text) == [
+    `2: a cell runs over several lines, from a " that may be a ditto mark`,
+    `4: "A" is listed twice`,
+  ]
+}
+
 // The working years that these two cells give, unless they're refused.
 fn years_read(from: Str, to: Str) -> WorkingYears? {
   painters = parse("painter,from,to\nA,{from},{to}\n") catch _ { return none }
