@@ -1,6 +1,6 @@
 // Splits a cell such as "Rajab or Shaban" into its choices.
 import unicode
-import ./sheet { BadRow }
+import ./sheet { bad_cell }
 
 const max_choices = 4
 
@@ -22,10 +22,8 @@ pub fn split(cell: Str) -> List<Str> {
   }
 
   choices.push(unicode.trim(cell[choice_start..]))
-  if choices.has("") { fail BadRow { message: "\"{cell}\" has an empty choice" } }
-  if choices.size > max_choices {
-    fail BadRow { message: "\"{cell}\" has more than {max_choices} choices" }
-  }
+  if choices.has("") { fail bad_cell(cell, "has an empty choice") }
+  if choices.size > max_choices { fail bad_cell(cell, "has more than {max_choices} choices") }
 
   choices
 }

@@ -1,3 +1,5 @@
+import ./sheet { BadRow }
+
 test "choices are joined by or, in any case, or by its Persian" {
   expect split("Rabi I {each("or", "OR", "oR", "یا", "يا")} Rabi II") == ["Rabi I", "Rabi II"]
   expect split("1  or\u{a0}2 یا 3 Or 4") == ["1", "2", "3", "4"]

@@ -10,7 +10,7 @@ import ./months { DayOfMonth, max_year }
 import ./names
 import ./painters { Painters }
 import ./readings { WorkingYears }
-import ./sheet { BadRow, cell }
+import ./sheet { BadRow, bad_cell, cell }
 import ./years { Place, YearDigits }
 
 pub data Painter { name: Text, working: WorkingYears }
@@ -42,7 +42,7 @@ fn read_entry(row: csv.Reader, known: Painters) -> Entry {
 
 fn read_painter(name: Str, known: Painters) -> Painter? {
   if name.is_empty() { return none }
-  working = known.working_years(name) else fail bad(name, "isn't among the painters")
+  working = known.working_years(name) else fail bad_cell(name, "isn't among the painters")
   Painter { name, working }
 }
 
@@ -51,7 +51,7 @@ fn read_inscription(row: csv.Reader) -> Inscription {
   month_texts = choices.split(cell(row, "month"))
   month_choices = month_texts.flat_map(read_month)
   if has_loose_numeral(month_choices) {
-    fail bad(cell(row, "month"), "is unclear: write each month's name in full")
+    fail bad_cell(cell(row, "month"), "is unclear: write each month's name in full")
   }
 
   day_choices = choices.split(cell(row, "day")).map(read_day)
@@ -64,7 +64,7 @@ fn read_inscription(row: csv.Reader) -> Inscription {
   if calendar is some(stated) {
     for text in month_texts {
       if not read_month(text).all(choice => choice.holds_for(stated)) {
-        fail bad(text, "isn't a {stated.name} month")
+        fail bad_cell(text, "isn't a {stated.name} month")
       }
     }
   }
@@ -83,12 +83,12 @@ fn read_inscription(row: csv.Reader) -> Inscription {
 }
 
 fn read_year(text: Str) -> YearDigits {
-  places = places_in(text) else fail bad(text, "isn't a year of one to four digits")
-  if places.all(place => place is none) { fail bad(text, "has no digit that can be read") }
+  places = places_in(text) else fail bad_cell(text, "isn't a year of one to four digits")
+  if places.all(place => place is none) { fail bad_cell(text, "has no digit that can be read") }
 
   year = YearDigits { places }
   if places.size == 4 and years.full_years([year]).is_empty() {
-    fail bad(text, "isn't a year from 1 to {max_year}")
+    fail bad_cell(text, "isn't a year from 1 to {max_year}")
   }
 
   year
@@ -109,7 +109,7 @@ fn places_in(text: Str) -> List<Place>? {
 fn read_month(text: Str) -> List<MonthChoice> {
   if sheet.number(text) is some(month) and 1 <= month <= 12 { return [MonthChoice { month }] }
   if names.month_named(text) is some((calendar, month)) { return [MonthChoice { month, calendar }] }
-  pair = names.lunar_months_sharing(text) else fail bad(text, "isn't a month")
+  pair = names.lunar_months_sharing(text) else fail bad_cell(text, "isn't a month")
   pair.map(month => MonthChoice { month, calendar: :lunar })
 }
 
@@ -122,16 +122,14 @@ fn has_loose_numeral(month_choices: [MonthChoice]) -> Bool {
 
 fn read_day(text: Str) -> DayOfMonth {
   if sheet.number(text) is some(number) and 1 <= number <= 32 { return number }
-  fail bad(text, "isn't a day of a month")
+  fail bad_cell(text, "isn't a day of a month")
 }
 
 fn read_weekday(text: Str) -> Weekday {
-  names.weekday_named(text) else fail bad(text, "isn't a weekday")
+  names.weekday_named(text) else fail bad_cell(text, "isn't a weekday")
 }
 
 fn read_calendar(text: Str) -> Calendar? {
   if text.is_empty() { return none }
-  Calendar.from_name(text.lower_ascii()) else fail bad(text, "isn't lunar or solar")
+  Calendar.from_name(text.lower_ascii()) else fail bad_cell(text, "isn't lunar or solar")
 }
-
-fn bad(text: Str, complaint: Str) -> BadRow { BadRow { message: "\"{text}\" {complaint}" } }

@@ -2,7 +2,7 @@
 import csv
 import unicode
 import ./readings { WorkingYears }
-import ./sheet { BadRow, cell }
+import ./sheet { BadRow, bad_cell, cell }
 
 pub type Painters { by_name_key: Map<Text, WorkingYears> }
 
@@ -38,7 +38,7 @@ fn Painters.add(edit self, row: csv.Reader) {
   name = cell(row, "painter")
   if name.is_empty() { fail BadRow { message: "the painter has no name" } }
   key = name_key(name)
-  if @by_name_key.has(key) { fail BadRow { message: "\"{name}\" is listed twice" } }
+  if @by_name_key.has(key) { fail bad_cell(name, "is listed twice") }
 
   from = western_year(cell(row, "from"))
   to = western_year(cell(row, "to"))
@@ -58,12 +58,12 @@ fn western_year(text: Str) -> Int {
   if sheet.number(digits) is some(year) {
     if era is none and year <= last_doubtful_year {
       advice = "add CE if it's a Western year from {readings.hijra_year} to {last_doubtful_year}"
-      fail BadRow { message: "\"{text}\" may be a Hijri year: {advice}" }
+      fail bad_cell(text, "may be a Hijri year: {advice}")
     }
 
     has_other_word = era is some(word) and not word.equals_no_case_ascii("CE")
     if year >= readings.hijra_year and not has_other_word { return year }
   }
 
-  fail BadRow { message: "\"{text}\" isn't a Western year from {readings.hijra_year} to 9999" }
+  fail bad_cell(text, "isn't a Western year from {readings.hijra_year} to 9999")
 }

@@ -5,6 +5,11 @@ import unicode
 // What's wrong with one row.
 pub data BadRow { message: Text }
 
+// Quotes a cell, or one choice in it, and says what's wrong with it.
+pub fn bad_cell(text: Str, complaint: Str) -> BadRow {
+  BadRow { message: "\"{text}\" {complaint}" }
+}
+
 pub data Mistake { line: Int, message: Text }
 pub data Mistakes { found: List<Mistake> }
 
