@@ -28,5 +28,6 @@ pub fn split(cell: Str) -> List<Str> {
   choices
 }
 
-// The last is the Persian word as it's typed on an Arabic keyboard.
+// The last is the Persian word as it's typed on an Arabic keyboard. `keyboards.persian_form` would
+// let in the dotless letter too, which isn't accepted here.
 fn is_joiner(word: Str) -> Bool { word.equals_no_case_ascii("or") or word is "یا" | "يا" }

@@ -2,6 +2,7 @@
 import unicode
 import ./calendars { Calendar }
 import ./days { Weekday }
+import ./keyboards { persian_form }
 import ./months { Month }
 
 // Each entry lists the spellings of one name. The first is the one that's printed.
@@ -109,15 +110,14 @@ fn plain_spelling(name: Str) -> Text {
   var plain = ""
   for c in unicode.lower(unicode.nfkd(name)).chars {
     match c {
-      'ي' | 'ى' => plain.push_char('ی')
-      'ك' => plain.push_char('ک')
       'ة' => plain.push_char('ه')
       '\'' | '`' | '‘' | '’' | 'ʿ' | 'ʾ' | 'ʻ' | 'ʼ' => {}
       '‐' | '–' => plain.push('-')
       // This stretches the join between two letters, so at any length it counts as one hyphen.
       'ـ' => if not plain.ends_with("-") { plain.push('-') }
       _ if unicode.digit_value(c) is some(digit) => plain.add_int(digit)
-      else => if unicode.category(c) is not :nonspacing_mark | :format { plain.push_char(c) }
+      _ if unicode.category(c) is :nonspacing_mark | :format => {}
+      else => plain.push_char(persian_form(c))
     }
   }
 

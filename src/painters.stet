@@ -1,6 +1,7 @@
 // Reads the painters' working years.
 import csv
 import unicode
+import ./keyboards { persian_form }
 import ./readings { WorkingYears }
 import ./sheet { BadRow, bad_cell, cell }
 
@@ -12,17 +13,13 @@ pub fn Painters.working_years(self, name: Str) -> WorkingYears? {
   try @by_name_key.get(name_key(name))
 }
 
-// Ignores case, and which keyboard typed the name. Letters are first parted from their marks, so
-// that the ي within a ئ is treated alike whether its hamza was typed with it or after it.
+// Ignores case, and which keyboard typed the name. Unlike in a month's name, accents, apostrophes
+// and hyphens count. Letters are first parted from their marks, so that the ي within a ئ is
+// treated alike whether its hamza was typed with it or after it.
 fn name_key(name: Str) -> Text {
   var united = ""
   for c in unicode.nfd(name).chars {
-    united.push_char(match c {
-      'ي' | 'ى' => 'ی'
-      'ك' => 'ک'
-      '‘' | '’' => '\''
-      else => c
-    })
+    united.push_char(if c is '‘' | '’' { '\'' } else { persian_form(c) })
   }
 
   unicode.name_key(united)
