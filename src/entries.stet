@@ -113,11 +113,12 @@ fn read_month(text: Str) -> List<MonthChoice> {
   pair.map(month => MonthChoice { month, calendar: :lunar })
 }
 
-// In "Jumada 1 or 2", the 2 could be the second Jumada or the second month. The two Rabis and the
-// two Jumadas are the lunar months 3 to 6.
+// In "Jumada 1 or 2", the 2 could be the second Jumada or the second month.
 fn has_loose_numeral(month_choices: [MonthChoice]) -> Bool {
   month_choices.any(choice => choice.calendar is none and choice.month <= 2)
-    and month_choices.any(choice => choice.calendar == :lunar and 3 <= choice.month <= 6)
+    and month_choices.any(
+      choice => choice.calendar is some(named) and names.shares_its_name(named, choice.month)
+    )
 }
 
 fn read_day(text: Str) -> DayOfMonth {

@@ -22,9 +22,11 @@ const lunar_months: [Str; 12] = [
   "Dhu al-Hijja,Dhu al-Hijjah,Dhu'l-Hijja,Zu'l-Hijja,Zihajjeh,ذی الحجه,ذو الحجه,ذیحجه",
 ]
 
-// These lunar names are shared by two months, and don't say which.
-const shared_names: [Str; 2] = ["Rabi,ربیع", "Jumada,Jamadi,جمادی"]
-const sharing_months: [[Month; 2]; 2] = [[3, 4], [5, 6]]
+// Each of these names is shared by two lunar months, and doesn't say which without its numeral.
+table SharedName | months: [Month; 2] | spellings: Str {
+  rabi           | [3, 4]             | "Rabi,ربیع"
+  jumada         | [5, 6]             | "Jumada,Jamadi,جمادی"
+}
 
 const solar_months: [Str; 12] = [
   "Farvardin,فروردین",
@@ -54,7 +56,7 @@ const weekdays: [Str; 7] = [
 
 const lunar_positions = positions_by_key(lunar_months)
 const solar_positions = positions_by_key(solar_months)
-const shared_positions = positions_by_key(shared_names)
+const shared_positions = positions_by_key(SharedName.all.map(name => name.spellings))
 const weekday_positions = positions_by_key(weekdays)
 
 pub fn month_title(calendar: Calendar, month: Month) -> Str {
@@ -73,7 +75,11 @@ pub fn month_named(name: Str) -> (Calendar, Month)? {
 }
 
 pub fn lunar_months_sharing(name: Str) -> [Month; 2]? {
-  sharing_months[try shared_positions.get(spelling_key(name))]
+  SharedName.all[try shared_positions.get(spelling_key(name))].months
+}
+
+pub fn shares_its_name(calendar: Calendar, month: Month) -> Bool {
+  calendar is :lunar and SharedName.all.any(name => name.months.has(month))
 }
 
 pub fn weekday_named(name: Str) -> Weekday? {

@@ -54,6 +54,7 @@ fn certain_spellings() -> List<Str> {
 
 // Every name that a month cell may hold.
 pub fn month_spellings() -> List<Str> {
+  shared_names = SharedName.all.map(name => name.spellings)
   spellings_in(lunar_months) + spellings_in(shared_names) + spellings_in(solar_months)
 }
 
