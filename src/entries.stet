@@ -6,7 +6,7 @@ import ./calendars { Calendar }
 import ./choices
 import ./days { Weekday }
 import ./inscriptions { Inscription, MonthChoice }
-import ./months { DayOfMonth, max_year }
+import ./months { DayOfMonth, Month, max_year }
 import ./names
 import ./painters { Painters }
 import ./readings { WorkingYears }
@@ -46,36 +46,21 @@ fn read_painter(name: Str, known: Painters) -> Painter? {
   Painter { name, working }
 }
 
+// A row is only told of its first mistake, so the order in which the cells are read matters.
 fn read_inscription(row: csv.Reader) -> Inscription {
   year_choices = choices.split(cell(row, "year")).map(read_year)
-  month_texts = choices.split(cell(row, "month"))
-  month_choices = month_texts.flat_map(read_month)
-  if has_loose_numeral(month_choices) {
-    fail bad_cell(cell(row, "month"), "is unclear: write each month's name in full")
-  }
-
-  day_choices = choices.split(cell(row, "day")).map(read_day)
-  if month_choices.is_empty() and not day_choices.is_empty() {
-    fail BadRow { message: "a day needs a month" }
-  }
-
+  written_months = read_months(cell(row, "month"))
+  day_choices = read_days(cell(row, "day"), written_months)
   weekdays = choices.split(cell(row, "weekday")).map(read_weekday)
-  calendar = read_calendar(cell(row, "calendar"))
-  if calendar is some(stated) {
-    for text in month_texts {
-      if not read_month(text).all(choice => choice.holds_for(stated)) {
-        fail bad_cell(text, "isn't a {stated.name} month")
-      }
-    }
-  }
+  calendar = read_calendar(cell(row, "calendar"), written_months)
 
-  if year_choices.is_empty() and month_choices.is_empty() and weekdays.is_empty() {
+  if year_choices.is_empty() and written_months.is_empty() and weekdays.is_empty() {
     fail BadRow { message: "there's no year, month or weekday" }
   }
 
   Inscription {
     years: if year_choices.is_empty() { [YearDigits { places: [] }] } else { year_choices },
-    months: month_choices,
+    months: written_months.flat_map(written => written.meanings()),
     days: day_choices,
     weekdays,
     calendar,
@@ -105,20 +90,50 @@ fn places_in(text: Str) -> List<Place>? {
   places
 }
 
-// One choice may be two months, as Rabi is.
-fn read_month(text: Str) -> List<MonthChoice> {
-  if sheet.number(text) is some(month) and 1 <= month <= 12 { return [MonthChoice { month }] }
-  if names.month_named(text) is some((calendar, month)) { return [MonthChoice { month, calendar }] }
-  pair = names.lunar_months_sharing(text) else fail bad_cell(text, "isn't a month")
-  pair.map(month => MonthChoice { month, calendar: :lunar })
+// One choice in the month cell. A number has no calendar, and a name such as Rabi is two months.
+data WrittenMonth { text: Str, calendar: Calendar?, months: List<Month> }
+
+fn WrittenMonth.meanings(self) -> List<MonthChoice> {
+  @months.map(month => MonthChoice { month, calendar: @calendar })
 }
 
-// In "Jumada 1 or 2", the 2 could be the second Jumada or the second month.
-fn has_loose_numeral(month_choices: [MonthChoice]) -> Bool {
-  month_choices.any(choice => choice.calendar is none and choice.month <= 2)
-    and month_choices.any(
-      choice => choice.calendar is some(named) and names.shares_its_name(named, choice.month)
-    )
+fn WrittenMonth.takes_a_numeral(self) -> Bool {
+  @calendar is some(calendar) and @months.any(month => names.shares_its_name(calendar, month))
+}
+
+fn WrittenMonth.could_be_a_numeral(self) -> Bool { @calendar is none and @months is [1] | [2] }
+
+fn read_months(text: Str) -> List<WrittenMonth> {
+  all = choices.split(text).map(read_month)
+
+  // In "Jumada 1 or 2", the 2 could be the second Jumada or the second month.
+  if all.any(each => each.could_be_a_numeral()) and all.any(each => each.takes_a_numeral()) {
+    fail bad_cell(text, "is unclear: write each month's name in full")
+  }
+
+  all
+}
+
+fn read_month(text: Str) -> WrittenMonth {
+  if sheet.number(text) is some(month) and 1 <= month <= 12 {
+    return WrittenMonth { text, calendar: none, months: [month] }
+  }
+
+  if names.month_named(text) is some((calendar, month)) {
+    return WrittenMonth { text, calendar, months: [month] }
+  }
+
+  pair = names.lunar_months_sharing(text) else fail bad_cell(text, "isn't a month")
+  WrittenMonth { text, calendar: :lunar, months: pair }
+}
+
+fn read_days(text: Str, written_months: [WrittenMonth]) -> List<DayOfMonth> {
+  all = choices.split(text).map(read_day)
+  if written_months.is_empty() and not all.is_empty() {
+    fail BadRow { message: "a day needs a month" }
+  }
+
+  all
 }
 
 fn read_day(text: Str) -> DayOfMonth {
@@ -130,7 +145,14 @@ fn read_weekday(text: Str) -> Weekday {
   names.weekday_named(text) else fail bad_cell(text, "isn't a weekday")
 }
 
-fn read_calendar(text: Str) -> Calendar? {
+fn read_calendar(text: Str, written_months: [WrittenMonth]) -> Calendar? {
   if text.is_empty() { return none }
-  Calendar.from_name(text.lower_ascii()) else fail bad_cell(text, "isn't lunar or solar")
+  stated = Calendar.from_name(text.lower_ascii()) else fail bad_cell(text, "isn't lunar or solar")
+  for written in written_months {
+    if written.calendar is some(named) and named != stated {
+      fail bad_cell(written.text, "isn't a {stated.name} month")
+    }
+  }
+
+  stated
 }

@@ -1,5 +1,4 @@
 import ./helpers { digits }
-import ./months { Month }
 import ./painters
 
 fn entry(row: Str) -> Entry {
