@@ -16,37 +16,49 @@ pub data Mistakes { found: List<Mistake> }
 // Every one of `columns` has to be there, so that a misspelled heading can't hide its evidence.
 // Other columns are ignored, and so are rows with nothing in them.
 pub fn each_row(text: Str, columns: [Str], handle: fn(csv.Reader) fails BadRow) {
-  var found = List<Mistake>()
-  {
-    var reader = csv.named_reader(text, ',')
-    reader.rename_columns(name => name.trim().lower_ascii())
-    for column in columns {
-      if not reader.names.any(name => name == column) {
-        found.push(Mistake { line: 1, message: "there's no column named {column}" })
-      }
-    }
-
-    has_columns = found.is_empty()
-    while has_columns and reader.next() {
-      if reader.row.all(content => unicode.trim(content).is_empty()) { continue }
-      handle(reader) catch e {
-        found.push(Mistake { line: reader.line, message: e.message })
-      }
-    }
-  } catch e {
-    found.push(Mistake { line: e.line, message: "{e.kind.message()}" })
+  var findings = Findings(ditto_lines(text))
+  read_rows(text, columns, edit findings, handle) catch e {
+    findings.add(e.line, "{e.kind.message()}")
   }
 
-  // A ditto mark garbles its row, so nothing else is said of that one.
-  dittos = ditto_lines(text)
-  found.retain(mistake => not dittos.has(mistake.line))
-  for line in dittos { found.push(Mistake { line, message: ditto_message }) }
-  found.sort_by(mistake => mistake.line)
-
-  if not found.is_empty() { fail Mistakes { found } }
+  if not findings.mistakes.is_empty() {
+    findings.mistakes.sort_by(mistake => mistake.line)
+    fail Mistakes { found: findings.mistakes }
+  }
 }
 
+// Goes on after a bad row, and only fails if the CSV itself is broken.
+fn read_rows(
+  text: Str,
+  columns: [Str],
+  edit findings: Findings,
+  handle: fn(csv.Reader) fails BadRow,
+) {
+  var reader = csv.named_reader(text, ',')
+  reader.rename_columns(name => name.trim().lower_ascii())
+  missing = columns.filter(column => not reader.names.any(name => name == column))
+  for column in missing { findings.add(1, "there's no column named {column}") }
+  if not missing.is_empty() { return }
+
+  while reader.next() {
+    if reader.row.all(content => unicode.trim(content).is_empty()) { continue }
+    handle(reader) catch e { findings.add(reader.line, e.message) }
+  }
+}
+
+// The mistakes found so far in one file, which begin with its ditto marks.
+type Findings { dittos: Set<Int>, mistakes: List<Mistake> }
+
 const ditto_message = `a cell runs over several lines, from a " that may be a ditto mark`
+
+fn Findings.new(take dittos: Set<Int>) -> Findings {
+  Findings { mistakes: dittos.map(line => Mistake { line, message: ditto_message }), dittos }
+}
+
+// A ditto mark garbles its row, so nothing else is said of that one.
+fn Findings.add(edit self, line: Int, take message: Text) {
+  if not @dittos.has(line) { @mistakes.push(Mistake { line, message }) }
+}
 
 // The first line of each row that may have a ditto mark. This reads the file without its column
 // names, so as to see the header's cells, and those of a row that's left with too few or too many.
@@ -55,7 +67,7 @@ fn ditto_lines(text: Str) -> Set<Int> {
   if not text.has('"') { return lines }
 
   var reader = csv.reader(text, ',')
-  while reader.next() catch _ { false } {  // Broken CSV is reported by each_row.
+  while reader.next() catch _ { false } {  // Broken CSV is reported by read_rows.
     if reader.row.any(content => may_follow_a_ditto(content)) { lines.add(reader.line) }
   }
 
