@@ -4,18 +4,24 @@ import time
 import ./dating { Dating, Kept, distinct_texts }
 import ./days { Day }
 import ./entries { Entry }
+import ./labels
+import ./readings { WorkingYears }
 
-pub fn header(has_label: Bool) -> Text {
+pub type Columns = without_label | with_label
+
+pub fn header(columns: Columns) -> Text {
   var names: List<Text> = [
     "id", "painter", "status", "catalog_date", "earliest", "latest", "unchecked", "dropped",
   ]
-  if has_label { names.push("label") }
+  if columns is :with_label { names.push("label") }
   line(names)
 }
 
-pub fn row(entry: Entry, dating: Dating, take label: Text? = none) -> Text {
+pub fn row(columns: Columns, entry: Entry, working: WorkingYears, dating: Dating) -> Text {
+  proved require labels.all_overlap(dating.kept, working.days())
+
   var cells = cells_of(entry, dating)
-  if label is some(text) { cells.push(text) }
+  if columns is :with_label { cells.push(labels.label(dating, working.days())) }
   line(cells)
 }
 

@@ -10,7 +10,6 @@ import ./calendar_file { BadCalendars }
 import ./catalog
 import ./dating
 import ./entries
-import ./labels
 import ./painters { Painters }
 import ./report
 import ./sheet { Mistakes }
@@ -25,6 +24,13 @@ data Options {
 }
 
 Options is cli.Cli { inscriptions as "INSCRIPTIONS" }
+
+type Output = report | catalog(catalog.Columns)
+
+fn Options.output(self) -> Output {
+  if @labels { return :catalog(:with_label) }
+  if @catalog { :catalog(:without_label) } else { :report }
+}
 
 type Failure = mistakes(List<Text>) | unreadable(Text) | output_lost(Text)
 
@@ -43,19 +49,19 @@ fn run(options: Options) {
   known = if options.painters is some(file) { load(file, painters.parse) } else { Painters() }
   all_entries = load(options.inscriptions, text => entries.parse(text, known))
   this_year = time.date(Clock.now()).year
+  output = options.output()
 
   io.with_stdout(add => {
-    if options.catalog or options.labels { add(catalog.header(has_label: options.labels)) }
+    if output is :catalog(columns) { add(catalog.header(columns)) }
     for index, entry in all_entries {
       working = entry.working_years(this_year)
       dated = dating.date(entry.inscription, working, calendars)
-      if options.labels {
-        add(catalog.row(entry, dated, labels.label(dated, working.days())))
-      } else if options.catalog {
-        add(catalog.row(entry, dated))
-      } else {
-        if index > 0 { add("\n") }
-        add(report.paragraph(entry, working, dated))
+      match output {
+        :catalog(columns) => add(catalog.row(columns, entry, working, dated))
+        :report => {
+          if index > 0 { add("\n") }
+          add(report.paragraph(entry, working, dated))
+        }
       }
     }
   }) catch e {
