@@ -8,42 +8,42 @@ import ./readings { WorkingYears }
 
 data HijriYear { calendar: Calendar, year: Year }
 
-// As in "1310 AH / 1892 or 1310 SH / 1931–1932".
+// Has a piece for each Hijri year, as in "1310 AH / 1892 or 1310 SH / 1931–1932".
 pub fn label(dating: Dating, working: Span) -> Text {
   proved require all_overlap(dating.kept, working)
 
   claim result.is_empty() == dating.kept.is_empty()
 
-  parts = parts_of(dating.kept, working)
+  pieces = pieces_of(dating.kept, working)
     .map((hijri, span) => "{hijri.year} {hijri.calendar.era} / {western_years(span)}")
   caveat = if dating.status() is :provisional { " (provisional)" } else { "" }
-  "{parts.join(" or ")}{caveat}"
+  "{pieces.join(" or ")}{caveat}"
 }
 
 pub spec fn all_overlap(all: [Kept], working: Span) -> Bool {
   every kept in all { kept.fit.possible.side_of(working) is none }
 }
 
-// The days that each Hijri year's part stands for. One year's readings needn't be neighbors, since
+// The days that each Hijri year's piece stands for. One year's readings needn't be neighbors, since
 // another year's may fall between them.
-fn parts_of(all: [Kept], working: Span) -> Map<HijriYear, Span> {
+fn pieces_of(all: [Kept], working: Span) -> Map<HijriYear, Span> {
   proved require all_overlap(all, working)
 
-  // Every Hijri year that fits has a part, and no other does.
+  // Every Hijri year that fits has a piece, and no other does.
   claim every hijri: HijriYear {
     result.has(hijri) == any kept in all { is_of(kept, hijri) }
   }
 
   claim result.is_empty() == all.is_empty()
 
-  // The parts are in the order of their first readings.
+  // The pieces are in the order of their first readings.
   claim every later in 0..result.size, earlier in 0..later, at in 0..all.size {
     if is_of(all[at], result.key_at(later)) {
       any kept in all[..at] { is_of(kept, result.key_at(earlier)) }
     }
   }
 
-  // A part holds each day that may be shown for any of its readings, and so the true date.
+  // A piece holds each day that may be shown for any of its readings, and so the true date.
   claim every hijri, span in result {
     every kept in all, day: Int {
       if is_of(kept, hijri) and may_show(kept, working, day) { span.has(day) }
@@ -56,14 +56,14 @@ fn parts_of(all: [Kept], working: Span) -> Map<HijriYear, Span> {
       and any kept in all { is_of(kept, hijri) and may_show(kept, working, span.last) }
   }
 
-  var parts = Map<HijriYear, Span>()
+  var pieces = Map<HijriYear, Span>()
   for kept in all {
     shown = shown_days(kept, working)
-    edit part = parts.get_or_insert(hijri_year(kept), shown)
-    part = Span { first: min(part.first, shown.first), last: max(part.last, shown.last) }
+    edit piece = pieces.get_or_insert(hijri_year(kept), shown)
+    piece = Span { first: min(piece.first, shown.first), last: max(piece.last, shown.last) }
   }
 
-  parts
+  pieces
 }
 
 spec fn is_of(kept: Kept, hijri: HijriYear) -> Bool {

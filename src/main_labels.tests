@@ -62,7 +62,7 @@ test "the other columns keep the dates that a label leaves out" with scenarios {
   expect catalog_of(files, "--labels") == csv.rows("{names},label\n{cells},1045 AH / 1635\n", ',')
 }
 
-test "readings of one Hijri year share a part of the label" with scenarios {
+test "readings of one Hijri year share a piece of the label" with scenarios {
   expect_labels(short_calendars, [
     ("A,Reza Abbasi,139,Rabi,,,", "1039 AH / 1629"),
     ("B,Muin,1045,Safar or Ramadan,,,", "1045 AH / 1635–1636"),

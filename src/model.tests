@@ -353,7 +353,7 @@ fn label(fits: [Fit], title: Str) -> Text {
   var hijri_years = List<Text>()
   for fit in fits { hijri_years.push_unique(fit.hijri_year) }
 
-  parts = hijri_years.map(hijri_year => {
+  pieces = hijri_years.map(hijri_year => {
     years =
       fits.filter(fit => fit.hijri_year == hijri_year).flat_map(fit => fit.label_years).sorted()
     var ends: List<Text> = ["{years[0]}"]
@@ -361,7 +361,7 @@ fn label(fits: [Fit], title: Str) -> Text {
     "{hijri_year} / {ends.join("–")}"
   })
 
-  parts.join(" or ") + if title == "provisional" { " (provisional)" } else { "" }
+  pieces.join(" or ") + if title == "provisional" { " (provisional)" } else { "" }
 }
 
 pub data Printed {

@@ -37,8 +37,8 @@ fn Painters.add(edit self, row: csv.Reader) {
   key = name_key(name)
   if @by_name_key.has(key) { fail bad_cell(name, "is listed twice") }
 
-  from = western_year(cell(row, "from"))
-  to = western_year(cell(row, "to"))
+  from = read_working_year(cell(row, "from"))
+  to = read_working_year(cell(row, "to"))
   if from > to {
     fail BadRow { message: "the working years end before they begin" }
   }
@@ -50,7 +50,7 @@ fn Painters.add(edit self, row: csv.Reader) {
 const last_doubtful_year = 1449
 
 // A year before the Hijra would be a slip even with CE, such as 35 for 1635.
-fn western_year(text: Str) -> Int {
+fn read_working_year(text: Str) -> Int {
   (digits, era) = text.cut(' ')
   if sheet.number(digits) is some(year) {
     if era is none and year <= last_doubtful_year {

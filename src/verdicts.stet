@@ -1,4 +1,5 @@
-// Decides whether one reading, which is a year of one calendar, can be the date of a painting.
+// Decides whether one reading can be the date of a painting. A reading is one calendar and year,
+// with one month, day and weekday where those are inscribed.
 import ./calendars { Calendar, Calendars }
 import ./days { Day, Side, Span, Weekday, falls_on }
 import ./lunar { Margin }
