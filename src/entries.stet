@@ -11,7 +11,7 @@ import ./names
 import ./painters { Painters }
 import ./readings { WorkingYears }
 import ./sheet { BadRow, bad_cell, cell }
-import ./years { Place, YearDigits }
+import ./years { WrittenDigit, YearDigits }
 
 pub data Painter { name: Text, working: WorkingYears }
 pub data Entry { id: Text, painter: Painter?, inscription: Inscription }
@@ -59,7 +59,7 @@ fn read_inscription(row: csv.Reader) -> Inscription {
   }
 
   Inscription {
-    years: if year_choices.is_empty() { [YearDigits { places: [] }] } else { year_choices },
+    years: if year_choices.is_empty() { [YearDigits { written: [] }] } else { year_choices },
     months: written_months.flat_map(written => written.meanings()),
     days: day_choices,
     weekdays,
@@ -68,26 +68,26 @@ fn read_inscription(row: csv.Reader) -> Inscription {
 }
 
 fn read_year(text: Str) -> YearDigits {
-  places = places_in(text) else fail bad_cell(text, "isn't a year of one to four digits")
-  if places.all(place => place is none) { fail bad_cell(text, "has no digit that can be read") }
+  written = digits_in(text) else fail bad_cell(text, "isn't a year of one to four digits")
+  if written.all(digit => digit is none) { fail bad_cell(text, "has no digit that can be read") }
 
-  year = YearDigits { places }
-  if places.size == 4 and years.full_years([year]).is_empty() {
+  year = YearDigits { written }
+  if written.size == 4 and years.full_years([year]).is_empty() {
     fail bad_cell(text, "isn't a year from 1 to {max_year}")
   }
 
   year
 }
 
-// Reads up to four places, each of which is a digit, or an x for one that's lost.
-fn places_in(text: Str) -> List<Place>? {
-  var places = List<Place>()
+// Reads up to four digits, of which any may be an x for one that's lost.
+fn digits_in(text: Str) -> List<WrittenDigit>? {
+  var written = List<WrittenDigit>()
   for c in text.chars {
-    if places.size == 4 { return none }
-    places.push(if c is 'x' | 'X' { none } else { try unicode.digit_value(c) })
+    if written.size == 4 { return none }
+    written.push(if c is 'x' | 'X' { none } else { try unicode.digit_value(c) })
   }
 
-  places
+  written
 }
 
 // One choice in the month cell. A number has no calendar, and a name such as Rabi is two months.

@@ -39,7 +39,7 @@ test "leading zeros count as inscribed digits" {
 }
 
 test "an x is one lost digit" {
-  expect entry("M1,,{each("10x5", "10X5", "۱۰x۵")},,,,").inscription.years[0].places
+  expect entry("M1,,{each("10x5", "10X5", "۱۰x۵")},,,,").inscription.years[0].written
     == [1, 0, none, 5]
   expect complaint("M1,,{each("9xxx", "x000", "000x", "0x")},,,,") == "accepted"
 }

@@ -18,8 +18,8 @@ pub fn span(first: Str, last: Str) -> Span { Span { first: day(first), last: day
 pub fn one_day(date: Str) -> Span { span(date, date) }
 
 // Any character but a digit is a lost one.
-pub fn digits(written: Str) -> YearDigits {
-  YearDigits { places: written.bytes.map(c => if c.is_digit() { Int(c - '0') } else { none }) }
+pub fn digits(text: Str) -> YearDigits {
+  YearDigits { written: text.bytes.map(c => if c.is_digit() { Int(c - '0') } else { none }) }
 }
 
 pub fn inscribed_day(year: Str, month: Month, day_of_month: DayOfMonth) -> Inscription {

@@ -13,7 +13,7 @@ pub fn MonthChoice.holds_for(self, calendar: Calendar) -> Bool {
 
 // Each list has the choices in one cell, in any order and perhaps repeated.
 pub data Inscription {
-  years: List<YearDigits>,  // A blank year is one choice, with no places.
+  years: List<YearDigits>,  // A blank year is one choice, with no digits.
   months: List<MonthChoice> = [],
   days: List<DayOfMonth> = [],
   weekdays: List<Weekday> = [],

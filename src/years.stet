@@ -3,37 +3,37 @@ import ./months { Year }
 
 pub type Digit = Int where 0 <= it <= 9
 
-// One place in a year. It's none if its digit can't be read.
-pub type Place = Digit?
+// One digit of an inscribed year. It's none if it can't be read.
+pub type WrittenDigit = Digit?
 
-// The last places of a year, as they're written. An inscription with no year has no places, and
+// The last digits of a year, as they're written. An inscription with no year has no digits, and
 // so matches every year.
-pub data YearDigits { places: List<Place> } where places.size <= 4
+pub data YearDigits { written: List<WrittenDigit> } where written.size <= 4
 
-fn could_hold(place: Place, digit: Int) -> Bool { place is none or place == digit }
+fn could_hold(written: WrittenDigit, digit: Int) -> Bool { written is none or written == digit }
 
-// The ones are at 0, and the thousands at 3. A place that was left off is as good as lost.
-fn YearDigits.place(self, from_end: Size) -> Place {
-  if from_end < @places.size { @places[@places.size - 1 - from_end] } else { none }
+// The ones are at 0, and the thousands at 3. A digit that was left off is as good as lost.
+fn YearDigits.digit(self, from_end: Size) -> WrittenDigit {
+  if from_end < @written.size { @written[@written.size - 1 - from_end] } else { none }
 }
 
 pub fn YearDigits.could_end(self, year: Year) -> Bool {
   // Each digit that can be read is the year's own, when the two are lined up at their ends.
-  spec written = [year / 1000, year / 100 % 10, year / 10 % 10, year % 10]
-  claim result == every at in 0..@places.size {
-    if @places[at] is some(digit) { digit == written[4 - @places.size + at] }
+  spec whole = [year / 1000, year / 100 % 10, year / 10 % 10, year % 10]
+  claim result == every at in 0..@written.size {
+    if @written[at] is some(digit) { digit == whole[4 - @written.size + at] }
   }
 
-  could_hold(@place(3), year / 1000)
-    and could_hold(@place(2), year / 100 % 10)
-    and could_hold(@place(1), year / 10 % 10)
-    and could_hold(@place(0), year % 10)
+  could_hold(@digit(3), year / 1000)
+    and could_hold(@digit(2), year / 100 % 10)
+    and could_hold(@digit(1), year / 10 % 10)
+    and could_hold(@digit(0), year % 10)
 }
 
-// Whether the places are those of a year that begins with 1, less one of its zeros.
+// Whether the digits are those of a year that begins with 1, less one of its zeros.
 spec fn YearDigits.could_lack_a_zero_of(self, year: Year) -> Bool {
   (hundreds, tens, ones) = (year / 100 % 10, year / 10 % 10, year % 10)
-  [first, second, third] = @places else return false
+  [first, second, third] = @written else return false
   1000 <= year <= 1999
     and could_hold(first, 1)
     and ((hundreds == 0 and could_hold(second, tens) and could_hold(third, ones))
@@ -62,8 +62,8 @@ fn YearDigits.full_years(self) -> List<Year> {
     result.has(year) == (@could_end(year) or @could_lack_a_zero_of(year))
   }
 
-  var all = years_like(@place(3), @place(2), @place(1), @place(0))
-  if @places is [first, second, third] and could_hold(first, 1) {
+  var all = years_like(@digit(3), @digit(2), @digit(1), @digit(0))
+  if @written is [first, second, third] and could_hold(first, 1) {
     all.append(years_like(1, 0, second, third))
     all.append(years_like(1, second, 0, third))
     all.append(years_like(1, second, third, 0))
@@ -72,8 +72,13 @@ fn YearDigits.full_years(self) -> List<Year> {
   all
 }
 
-// Builds the years up a place at a time, since trying all 9,000 for each row would be slow.
-fn years_like(thousands: Place, hundreds: Place, tens: Place, ones: Place) -> List<Year> {
+// Builds the years up a digit at a time, since trying all 9,000 for each row would be slow.
+fn years_like(
+  thousands: WrittenDigit,
+  hundreds: WrittenDigit,
+  tens: WrittenDigit,
+  ones: WrittenDigit,
+) -> List<Year> {
   claim every year: Year {
     result.has(year)
       == (could_hold(thousands, year / 1000)
@@ -82,21 +87,21 @@ fn years_like(thousands: Place, hundreds: Place, tens: Place, ones: Place) -> Li
         and could_hold(ones, year % 10))
   }
 
-  millennia = with_place([0], thousands)
-  centuries = with_place(millennia, hundreds)
-  decades = with_place(centuries, tens)
-  with_place(decades, ones).filter_map(number => Year.of(number))
+  millennia = with_digit([0], thousands)
+  centuries = with_digit(millennia, hundreds)
+  decades = with_digit(centuries, tens)
+  with_digit(decades, ones).filter_map(number => Year.of(number))
 }
 
-// Writes each digit that the place could hold after each of the numbers.
-fn with_place(numbers: [Int], place: Place) -> List<Int> {
+// Writes each digit that the written one could be after each of the numbers.
+fn with_digit(numbers: [Int], written: WrittenDigit) -> List<Int> {
   require every number in numbers { 0 <= number < 1000 }
   claim every longer: Int {
     result.has(longer)
-      == (longer >= 0 and numbers.has(longer / 10) and could_hold(place, longer % 10))
+      == (longer >= 0 and numbers.has(longer / 10) and could_hold(written, longer % 10))
   }
 
-  if place is some(digit) { return numbers.map(number => number * 10 + digit) }
+  if written is some(digit) { return numbers.map(number => number * 10 + digit) }
   var longer_numbers = List<Int>()
   longer_numbers.reserve(numbers.size * 10)
   for at, number in numbers {

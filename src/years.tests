@@ -9,7 +9,7 @@ test "a shortened year has lost its leading digits" {
   expect years_of("").size == 9000
 }
 
-test "a lost digit may be any digit, and counts as a place" {
+test "a lost digit may be any digit, and counts toward the four" {
   expect years_of("10x5") == List.filled_by(10, tens => 1005 + 10 * tens)
   expect years_of("4x")[8..12] == [48, 49, 140, 141]
   expect years_of("x045") == years_of("045")
@@ -21,7 +21,7 @@ test "a lost digit never leads outside the years 1 to 9000" {
   expect years_of("9xx1").is_empty()
 }
 
-test "three places that begin with 1 may have had a zero anywhere after it" {
+test "three digits that begin with 1 may have had a zero anywhere after it" {
   expect years_of("139")[..6] == [139, 1039, 1139, 1309, 1390, 2139]
   expect years_of("100")[..4] == [100, 1000, 1100, 2100]
   expect years_of("110")[..5] == [110, 1010, 1100, 1110, 2110]
