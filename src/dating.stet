@@ -23,7 +23,7 @@ pub fn distinct_texts(lines: [Line]) -> List<Str> {
   texts.keys()
 }
 
-pub data Dating { kept: List<Kept> = [], unchecked: List<Line> = [], dropped: List<Line> = [] }
+pub data Dating { kept: List<Kept>, unchecked: List<Line>, dropped: List<Line> }
 
 pub table Status | title: Str {
   dated          | "dated"
@@ -157,9 +157,11 @@ pub fn date(inscription: Inscription, working: WorkingYears, calendars: Calendar
   readings = readings_of(inscription, working, calendars)
   var all_runs = runs_of(readings)
   all_runs.sort_by(run => rank(run.first.version, run.first.year))
-  var dating = explain_all(all_runs, inscription, calendars)
-  dating.kept = keep_all(readings, inscription, working, calendars)
-  dating
+  Dating {
+    kept: kept_readings(readings, inscription, working, calendars),
+    unchecked: unchecked_lines(all_runs, calendars),
+    dropped: dropped_lines(all_runs, inscription, calendars),
+  }
 }
 
 // Whether a cataloger could enter `single` as some of the possibilities of `worn`.
@@ -188,7 +190,7 @@ pub proof fn doubt_loses_nothing(
 }
 
 // The readings that fit, from the earliest.
-fn keep_all(
+fn kept_readings(
   readings: [Reading],
   inscription: Inscription,
   working: WorkingYears,
@@ -235,14 +237,35 @@ fn keep_all(
   all
 }
 
-// Gives a line to each run that doesn't fit, and to the calendar that the inscription rules out.
-fn explain_all(runs: [Run], inscription: Inscription, calendars: Calendars) -> Dating {
-  claim every run in runs { result.explains(run) }
-  claim every line in result.unchecked {
+// Gives a line to each run that the solar table doesn't settle.
+fn unchecked_lines(runs: [Run], calendars: Calendars) -> List<Line> {
+  claim every run in runs {
+    if run.first.verdict is :unchecked(_) {
+      any line in result { line.subject == :years(run) }
+    }
+  }
+
+  claim every line in result {
     line.subject is :years(run) and runs.has(run) and run.first.verdict is :unchecked(_)
   }
 
-  claim every line in result.dropped {
+  var lines = List<Line>()
+  for run in runs {
+    if run.first.verdict is :unchecked(_) { lines.push(line_for(run, calendars)) }
+  }
+
+  lines
+}
+
+// Gives a line to each run that's ruled out, and then to a calendar that the inscription rules out.
+fn dropped_lines(runs: [Run], inscription: Inscription, calendars: Calendars) -> List<Line> {
+  claim every run in runs {
+    if run.first.verdict is not :fits(_) | :unchecked(_) {
+      any line in result { line.subject == :years(run) }
+    }
+  }
+
+  claim every line in result {
     match line.subject {
       :years(run) => runs.has(run) and run.first.verdict is not :fits(_) | :unchecked(_)
       :whole_calendar(other) => not inscription.allows(other)
@@ -251,17 +274,16 @@ fn explain_all(runs: [Run], inscription: Inscription, calendars: Calendars) -> D
 
   claim every calendar: Calendar {
     if not inscription.allows(calendar) {
-      any line in result.dropped { line.subject == :whole_calendar(calendar) }
+      any line in result { line.subject == :whole_calendar(calendar) }
     }
   }
 
-  var dating = Dating {}
+  var lines = List<Line>()
   for run in runs {
     match run.first.verdict {
-      :fits(_) => {}
-      :unchecked(_) => dating.unchecked.push(line_for(run, calendars))
+      :fits(_) | :unchecked(_) => {}
       :outside_working_years(_, _) | :wrong_weekday(_) | :no_such_day(_) => {
-        dating.dropped.push(line_for(run, calendars))
+        lines.push(line_for(run, calendars))
       }
     }
   }
@@ -269,21 +291,13 @@ fn explain_all(runs: [Run], inscription: Inscription, calendars: Calendars) -> D
   for other in Calendar.all {
     if inscription.allows(other) { continue }
     named: Calendar = if other is :lunar { :solar } else { :lunar }
-    dating.dropped.push(Line {
+    lines.push(Line {
       subject: :whole_calendar(other),
       text: "{other.name} readings: the inscription names a {named.name} month or year",
     })
   }
 
-  dating
-}
-
-spec fn Dating.explains(self, run: Run) -> Bool {
-  match run.first.verdict {
-    :fits(_) => true
-    :unchecked(_) => any line in @unchecked { line.subject == :years(run) }
-    else => any line in @dropped { line.subject == :years(run) }
-  }
+  lines
 }
 
 fn line_for(run: Run, calendars: Calendars) -> Line {
