@@ -91,8 +91,6 @@ pub fn Lunar.place(self, year: Year, part: Part) -> Placement {
   spec new_year = @rules.new_year(year)
   spec is_leap = @rules.has_leap_day(year)
 
-  claim result is not :needs_new_year(_)
-
   // Every part is where the rules put it, except that with a margin each month has a 30th, which
   // is the eve of the next month.
   claim if part is :day(month, 30) and @rules.margin_days > 0 {

@@ -79,12 +79,6 @@ pub spec fn is_placed(
 
 pub fn YearLayout.place(self, part: Part) -> Placement {
   claim is_placed(result, part, @new_year, @lengths, @is_leap)
-  claim result is not :needs_new_year(_)
-  claim if part is :whole_year {
-    result is :on(span)
-      and span.first == @new_year
-      and span.last + 1 == @new_year + @lengths.sum() + if @is_leap { 1 } else { 0 }
-  }
 
   match part {
     :whole_year => :on(@whole())

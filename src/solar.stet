@@ -159,12 +159,17 @@ spec fn Solar.allows(self, year: Int, is_leap: Bool) -> Bool {
 }
 
 pub fn Solar.place(self, year: Year, part: Part) -> Placement {
-  // The table is asked for a new year day just when it lacks one that the answer is counted from.
-  claim (result is :needs_new_year(_))
-    == (not is_in_no_year(part, @lengths)
-      and (not @new_years.has(year)
-        or (needs_year_end(part, @lengths) and not @new_years.has(year + 1))))
-  claim if result is :needs_new_year(missing) { missing == year or missing == year + 1 }
+  // The table is asked for a new year day just when it lacks one that the answer is counted from,
+  // and the year's own comes first. A day that no year has needs none.
+  claim if is_in_no_year(part, @lengths) {
+    result is :no_such_day(_)
+  } else if not @new_years.has(year) {
+    result == :needs_new_year(year)
+  } else if needs_year_end(part, @lengths) and not @new_years.has(year + 1) {
+    result == :needs_new_year(year + 1)
+  } else {
+    result is not :needs_new_year(_)
+  }
 
   // Days are counted from the new year day, and are right for any length that the year may have.
   claim every is_leap: Bool {
@@ -180,15 +185,12 @@ pub fn Solar.place(self, year: Year, part: Part) -> Placement {
     }
   }
 
-  claim if not @new_years.has(year) {
-    result == :needs_new_year(year) or (result is :no_such_day(_) and is_in_no_year(part, @lengths))
-  }
-
-  claim if result is :needs_new_year(missing) { not @new_years.has(missing) }
+  // No table gives a date beyond the outer bounds, by which `judge` rules out a year with no dates.
   claim if result is :on(span) {
     outer_bounds(year).has(span.first) and outer_bounds(year).has(span.last)
   }
 
+  // A whole year ends on the eve of the next, so no day is left out or counted twice.
   claim if part is :whole_year and result is :on(span) {
     @new_years.get(year) == span.first
       and @new_years.get(year + 1) is some(next)
