@@ -9,7 +9,7 @@ test "a shortened year has lost its leading digits" {
   expect years_of("").size == 9000
 }
 
-test "a lost digit may be any digit, and counts toward the four" {
+test "a lost digit may be any digit, and keeps the others in their positions" {
   expect years_of("10x5") == List.filled_by(10, tens => 1005 + 10 * tens)
   expect years_of("4x")[8..12] == [48, 49, 140, 141]
   expect years_of("x045") == years_of("045")
