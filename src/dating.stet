@@ -59,9 +59,20 @@ spec fn Kept.differs_from(self, other: Kept) -> Bool {
   @version != other.version or @year != other.year
 }
 
+// This doesn't call `rank`, by which the code sorts, so that a slip there can't change the claim.
 spec fn Kept.may_precede(self, other: Kept) -> Bool {
-  @fit.possible.first != other.fit.possible.first
-    or rank(@version, @year) <= rank(other.version, other.year)
+  if @fit.possible.first != other.fit.possible.first { return true }
+  if @version.calendar != other.version.calendar { return @version.calendar is :lunar }
+  @date_and_weekday() <= other.date_and_weekday()
+}
+
+spec fn Kept.date_and_weekday(self) -> (Int, Int, Int, Int) {
+  weekday = Int(@version.weekday else :monday)
+  match @version.part {
+    :whole_year => (@year, 0, 0, weekday)
+    :month(month) => (@year, month, 0, weekday)
+    :day(month, day) => (@year, month, day, weekday)
+  }
 }
 
 spec fn Line.covers(self, version: Version, year: Int) -> Bool {
