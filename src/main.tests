@@ -8,6 +8,8 @@ import ./command {
 
 const example_calendars: [u8] = embed "../example/calendars.json"
 const example_painters: [u8] = embed "../example/painters.csv"
+const first_inscriptions: [u8] = embed "../example/first.csv"
+const readme: [u8] = embed "../README.md"
 
 // These rows, with the calendars and the painters in example/.
 fn example_files(rows: [Str]) -> Files {
@@ -19,6 +21,19 @@ fn example_files(rows: [Str]) -> Files {
 }
 
 // ## The report and the catalog
+
+test "README.md shows the whole of its example's painters, rows and report" with scenarios {
+  files = Files {
+    calendars: example_calendars.utf8_lossy(),
+    painters: example_painters.utf8_lossy(),
+    inscriptions: first_inscriptions.utf8_lossy(),
+  }
+
+  for shown in [files.painters, files.inscriptions, run_on(files).stdout] {
+    indented = shown.lines().map(line => if line.is_empty() { "" } else { "    {line}" })
+    expect readme.contains("\n\n{indented.join("\n")}\n\n")
+  }
+}
 
 test "the report has a paragraph for each inscription" with scenarios {
   files =
