@@ -16,7 +16,8 @@ import ./years { WrittenDigit, YearDigits }
 pub data Painter { name: Text, working: WorkingYears }
 pub data Entry { id: Text, painter: Painter?, inscription: Inscription }
 
-// All that's known of an unknown painter is that the painting already exists.
+// All that's known of an unknown painter is that the painting already exists. The limit is the end
+// of this year, and not today, so that a catalog doesn't change from day to day.
 pub fn Entry.working_years(self, this_year: time.Year) -> WorkingYears {
   if @painter is some(painter) { return painter.working }
   if this_year < readings.hijra_year { panic("the clock can't be before the Hijra") }
